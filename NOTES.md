@@ -1,0 +1,26 @@
+# Notes
+
+## Open questions about the spec
+- **Should a verdict stick?** Here it doesn't. The answer depends on the totals alone, so more
+  outcomes can turn promote or roll back into wait. A judge that remembered its verdicts, or its
+  narrowest range, would answer differently for single outcomes than for one batch.
+- **Is the tolerance absolute or relative?** Here it's absolute, since the spec compares it with a
+  difference: 0.01 lets a failure rate of 2% rise to 3%.
+- **May there be a verdict while one side has no outcomes?** Here there may, if it holds whatever
+  that side's rate is. So with a tolerance of 0.01, a baseline that's shown to fail over 99% of the
+  time lets an untried candidate be promoted.
+
+## Rules that must always hold
+1. However often I ask, the chance that I'm ever given a false verdict is at most the probability
+   that I chose, provided that outcomes are independent and both true rates hold steady.
+2. I'm told to promote exactly when the whole range for the difference is below my tolerance, and
+   to roll back exactly when it's all above. Otherwise I'm told to wait.
+3. The same outcomes give me the same evidence, singly or in batches, and in any order.
+4. Each outcome that I record is counted once, on its own side. A batch that's refused changes
+   nothing.
+5. Huge counts and tiny probabilities never give me a crash, a NaN or a rate's range that's too
+   narrow.
+6. If the difference is clearly on one side of my tolerance, I get a verdict in the end.
+
+## Other rules
+- A true difference that equals the tolerance makes either verdict false, and rule 1 covers that.
