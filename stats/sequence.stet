@@ -1,0 +1,59 @@
+// A confidence sequence for one failure rate: the rates that the evidence hasn't ruled out.
+
+import ./mixture { Mixture }
+
+// The numbers from low to high, with both ends included.
+pub data Range { low: F64, high: F64 }
+
+pub fn Range.has(self, number: F64) -> Bool { @low <= number <= @high }
+
+// Rounding has to widen a range and never narrow it, so there's a margin for each kind of error.
+// The logarithms may put the evidence off by about 1e-12. Rounding the counts and their products
+// has the effect of moving the rate, by up to about 2e-15 of itself.
+const evidence_margin = 1e-10
+const rate_margin = 1e-14
+
+// This many leave an end within 2^-64 of where it belongs, and on the wide side.
+const bisections = 64
+
+// Returns the rates whose log evidence is under the threshold. The chance that the true rate is
+// ever outside this range, at any count, is at most exp(-log_threshold).
+pub fn plausible_rates(successes: Int, failures: Int, log_threshold: F64) -> Range {
+  require successes >= 0, failures >= 0, log_threshold > 0.0
+
+  claim 0.0 <= result.low <= result.high <= 1.0
+  claim if failures == 0 { result.low == 0.0 }
+  claim if successes == 0 { result.high == 1.0 }
+
+  if successes == 0 and failures == 0 { return Range { low: 0.0, high: 1.0 } }
+
+  mixture = Mixture(successes, failures)
+  observed = F64(failures) / (F64(successes) + F64(failures))
+  low = find_end(mixture, log_threshold + evidence_margin, observed, 0.0)
+  high = find_end(mixture, log_threshold + evidence_margin, observed, 1.0)
+  Range { low: low * (1.0 - rate_margin), high: min(high * (1.0 + rate_margin), 1.0) }
+}
+
+// Looks from the observed rate toward an edge, 0 or 1, for the nearest rate that's ruled out, and
+// returns the edge if there's none. The evidence only grows that way, so all beyond are out too.
+fn find_end(mixture: Mixture, log_threshold: F64, observed: F64, edge: F64) -> F64 {
+  require 0.0 <= observed <= 1.0, edge == 0.0 or edge == 1.0
+
+  claim edge <= result <= observed or observed <= result <= edge
+  claim result == edge or mixture.log_evidence_against(result) >= log_threshold
+
+  var inside = observed, outside = edge
+  for _ in 0..bisections {
+    invariant edge <= outside <= inside <= observed or observed <= inside <= outside <= edge
+
+    middle = (inside + outside) / 2.0
+    if not (inside < middle < outside or outside < middle < inside) { break }
+    if mixture.log_evidence_against(middle) >= log_threshold {
+      outside = middle
+    } else {
+      inside = middle
+    }
+  }
+
+  outside
+}
