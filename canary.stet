@@ -5,10 +5,21 @@ pub module
 
 must not panic
 
+import ./stats/sequence
+
 pub type Side = candidate | baseline
 
 // Outcomes that were seen on one side. A single failure is `Counts { failures: 1 }`.
 pub data Counts { successes: Int = 0, failures: Int = 0 }
+
+// The numbers from `low` to `high`, with both ends included.
+pub type Range = sequence.Range
+
+// Ranges for the two true failure rates, and for the candidate's less the baseline's. The chance
+// that any of them ever misses its true value is at most the judge's error probability.
+pub data Evidence { candidate: Range, baseline: Range, difference: Range }
+
+pub type Verdict = promote | roll_back | wait
 
 pub type SettingError = bad_tolerance | bad_error_probability
 
@@ -94,6 +105,36 @@ pub fn Judge.record(edit self, side: Side, batch: Counts) fails CountError {
     :candidate => @candidate = @candidate.plus(batch)
     :baseline => @baseline = @baseline.plus(batch)
   }
+}
+
+// Returns what the outcomes so far say about the true rates.
+pub fn Judge.evidence(self) -> Evidence {
+  claim 0.0 <= result.candidate.low <= result.candidate.high <= 1.0
+  claim 0.0 <= result.baseline.low <= result.baseline.high <= 1.0
+  claim -1.0 <= result.difference.low <= result.difference.high <= 1.0
+  claim result.difference.low == result.candidate.low - result.baseline.high
+  claim result.difference.high == result.candidate.high - result.baseline.low
+
+  // A verdict can be false only if one of the two ranges has missed, so each gets half of the error
+  // probability. This is ln(2 / probability), in a form that can't overflow.
+  log_threshold = 2.0.ln() - @error_probability.ln()
+  candidate = sequence.plausible_rates(@candidate.successes, @candidate.failures, log_threshold)
+  baseline = sequence.plausible_rates(@baseline.successes, @baseline.failures, log_threshold)
+  difference = Range { low: candidate.low - baseline.high, high: candidate.high - baseline.low }
+  Evidence { candidate, baseline, difference }
+}
+
+// Returns the verdict on the outcomes so far. Act on the first that isn't `wait`: the judge doesn't
+// remember its verdicts, so more outcomes may take one back.
+pub fn Judge.verdict(self) -> Verdict {
+  claim (result == :promote) == (@evidence().difference.high < @tolerance)
+  claim (result == :roll_back) == (@evidence().difference.low > @tolerance)
+
+  // The comparisons are strict, so rounding the difference's ends can't bring about a verdict.
+  difference = @evidence().difference
+  if difference.high < @tolerance { return :promote }
+  if difference.low > @tolerance { return :roll_back }
+  :wait
 }
 
 fn Counts.plus(self, batch: Counts) -> Counts fails CountError {

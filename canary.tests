@@ -44,3 +44,76 @@ test "a refusal says what's allowed" {
   expect "{CountError.negative_count}".contains("negative")
   expect "{CountError.too_many_outcomes}".contains("9223372036854775807")
 }
+
+fn judge_with(tolerance: F64, probability: F64, candidate: Counts, baseline: Counts) -> Judge {
+  var judge = Judge(tolerance, probability)
+  judge.record(:candidate, candidate)
+  judge.record(:baseline, baseline)
+  judge
+}
+
+fn out_of(total: Int, failures: Int) -> Counts { Counts { successes: total - failures, failures } }
+
+// The baseline fails 2% of the time, and up to 3% is tolerated.
+fn verdict_on(total: Int, failures: Int) -> Verdict {
+  judge_with(0.01, 0.05, out_of(total, failures), out_of(total, total / 50)).verdict()
+}
+
+test verdict_on {
+  0, 0                              => :wait
+  100, 2                            => :wait
+  100, 50                           => :roll_back
+  100_000, 0                        => :promote
+  100_000, 2000                     => :promote
+  100_000, 2900                     => :wait
+  100_000, 3100                     => :wait
+  100_000, 4000                     => :roll_back
+  1_000_000_000_000, 29_990_000_000 => :promote
+  1_000_000_000_000, 30_000_000_000 => :wait
+  1_000_000_000_000, 30_010_000_000 => :roll_back
+}
+
+// After one success the evidence against p is 1 / (2 (1 - p)), which is 40 at 0.9875.
+test "each side gets half of the error probability" {
+  evidence = judge_with(0.01, 0.05, Counts { successes: 1 }, Counts { failures: 1 }).evidence()
+  expect evidence.candidate.low == 0.0 and evidence.candidate.high.is_near(0.9875, 1e-10)
+  expect evidence.baseline.low.is_near(0.0125, 1e-10) and evidence.baseline.high == 1.0
+  expect evidence.difference.low == -1.0 and evidence.difference.high.is_near(0.975, 1e-10)
+}
+
+test "a range that just touches the tolerance means wait" {
+  (candidate, baseline) = (out_of(1000, 30), out_of(1000, 20))
+  range = judge_with(0.0, 0.05, candidate, baseline).evidence().difference
+  expect judge_with(each(range.low, range.high), 0.05, candidate, baseline).verdict() == :wait
+  expect judge_with(range.high.nextafter(1.0), 0.05, candidate, baseline).verdict() == :promote
+  expect judge_with(range.low.nextafter(-1.0), 0.05, candidate, baseline).verdict() == :roll_back
+}
+
+test "a negative tolerance asks for an improvement" {
+  baseline = out_of(100_000, 5000)
+  expect judge_with(-0.01, 0.05, baseline, baseline).verdict() == :roll_back
+  expect judge_with(-0.01, 0.05, out_of(100_000, 2000), baseline).verdict() == :promote
+}
+
+test "a side with no outcomes may have any rate" {
+  expect judge_with(0.01, 0.05, Counts {}, out_of(100_000, 2000)).verdict() == :wait
+  expect judge_with(0.01, 0.05, out_of(100_000, 50_000), Counts {}).verdict() == :wait
+  expect judge_with(0.01, 0.05, out_of(100_000, 500), Counts {}).verdict() == :promote
+  expect judge_with(0.01, 0.05, Counts {}, out_of(100_000, 100_000)).verdict() == :promote
+}
+
+test "more outcomes can take a verdict back" {
+  var judge = judge_with(0.01, 0.05, out_of(100, 50), out_of(100, 2))
+  expect judge.verdict() == :roll_back
+  judge.record(:candidate, Counts { successes: 1000 })
+  expect judge.verdict() == :wait
+}
+
+test "the largest counts get the right verdict at any error probability" {
+  probability = each(5e-324, 0.05, 1.0.nextafter(0.0))
+  most = Int.max_value()
+  (good, bad) = (out_of(most, most / 100), out_of(most, most / 100 + most / 1_000_000))
+  expect judge_with(0.0, probability, good, bad).verdict() == :promote
+  expect judge_with(0.0, probability, bad, good).verdict() == :roll_back
+  expect judge_with(0.0, probability, good, good).verdict() == :wait
+}

@@ -19,7 +19,7 @@ const bisections = 64
 // Returns the rates whose log evidence is under the threshold. The chance that the true rate is
 // ever outside this range, at any count, is at most exp(-log_threshold).
 pub fn plausible_rates(successes: Int, failures: Int, log_threshold: F64) -> Range {
-  require successes >= 0, failures >= 0, log_threshold > 0.0
+  require successes >= 0, failures >= 0
 
   claim 0.0 <= result.low <= result.high <= 1.0
   claim if failures == 0 { result.low == 0.0 }
