@@ -117,3 +117,22 @@ test "the largest counts get the right verdict at any error probability" {
   expect judge_with(0.0, probability, bad, good).verdict() == :roll_back
   expect judge_with(0.0, probability, good, good).verdict() == :wait
 }
+
+type Outcome { side: Side, has_failed: Bool }
+
+test "outcomes give the same evidence singly as in a batch" (outcomes: List<Outcome>) {
+  var singly = Judge(0.1, 0.5), batched = Judge(0.1, 0.5)
+  for outcome in outcomes {
+    one = if outcome.has_failed { Counts { failures: 1 } } else { Counts { successes: 1 } }
+    singly.record(outcome.side, one)
+    _ = singly.verdict()
+  }
+
+  for side in Side.all {
+    seen = outcomes.filter(outcome => outcome.side == side)
+    batched.record(side, out_of(seen.size, seen.count(outcome => outcome.has_failed)))
+  }
+
+  expect singly.evidence() == batched.evidence()
+  expect singly.verdict() == batched.verdict()
+}

@@ -1,0 +1,41 @@
+// Laws about several calls of a judge. They call it as a user would.
+
+import ./canary { Counts, Judge, Side }
+
+// Two batches leave a judge just as their sum does, so by repeating this, any number do.
+pub fn splitting_a_batch_changes_nothing(judge: Judge, side: Side, a: Counts, b: Counts) -> Bool {
+  claim if succeeds { result }
+
+  var split = copy judge, whole = copy judge
+  split.record(side, a)
+  split.record(side, b)
+
+  sum = Counts { successes: a.successes + b.successes, failures: a.failures + b.failures }
+  whole.record(side, sum) catch _ { return false }
+  split == whole
+}
+
+pub fn order_changes_nothing(judge: Judge, a: (Side, Counts), b: (Side, Counts)) -> Bool {
+  claim if succeeds { result }
+
+  var forward = copy judge, backward = copy judge
+  forward.record(a.0, a.1)
+  forward.record(b.0, b.1)
+  backward.record(b.0, b.1) catch _ { return false }
+  backward.record(a.0, a.1) catch _ { return false }
+  forward == backward
+}
+
+// A verdict can be false only if a true rate is outside its range.
+pub proof fn no_false_verdict_within_the_ranges(judge: Judge, candidate: F64, baseline: F64) {
+  require judge.evidence().candidate.has(candidate), judge.evidence().baseline.has(baseline)
+
+  claim if candidate - baseline >= judge.tolerance { judge.verdict() != :promote }
+  claim if candidate - baseline <= judge.tolerance { judge.verdict() != :roll_back }
+}
+
+pub proof fn no_verdict_before_any_outcome(judge: Judge) {
+  require judge.candidate == Counts {}, judge.baseline == Counts {}
+
+  claim judge.verdict() == :wait
+}
