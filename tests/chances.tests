@@ -1,0 +1,108 @@
+// Tests of the judge's statistical promises. They know nothing of how its ranges are made.
+
+import canary { Counts, Judge, Verdict }
+import random
+
+// Returns the exact chance that `has_erred` is ever true of the candidate's totals, when it's asked
+// after each of so many outcomes. It follows every path, and drops each where it first errs.
+fn chance_of_ever(rate: F64, outcomes: Int, has_erred: fn(Counts) -> Bool) -> F64 {
+  var chance_by_failures: List<F64> = [1.0], total = 0.0
+  for seen in 1..=outcomes {
+    var next = List.filled(seen + 1, 0.0)
+    for failures, chance in chance_by_failures {
+      next[failures] += chance * (1.0 - rate)
+      next[failures + 1] += chance * rate
+    }
+
+    for failures, edit chance in next {
+      if chance > 0.0 and has_erred(Counts { successes: seen - failures, failures }) {
+        total += chance
+        chance = 0.0
+      }
+    }
+
+    chance_by_failures = next
+  }
+
+  total
+}
+
+fn with_candidate(judge: Judge, totals: Counts) -> Judge {
+  var next = copy judge
+  next.record(:candidate, totals) catch _ { panic("the totals are small") }
+  next
+}
+
+test "the chance that a range ever misses is within its half of the error probability" {
+  rate = each(0.01, 0.2, 0.5, 0.97)
+  probability = each(0.01, 0.5)
+  judge = Judge(0.0, probability)
+  chance = chance_of_ever(rate, 200, totals => {
+    not with_candidate(judge, totals).evidence().candidate.has(rate)
+  })
+
+  expect chance <= probability / 2.0
+  expect chance >= probability / 20.0  // Needlessly wide ranges would fail here.
+}
+
+// A baseline that's known almost exactly leaves no slack in its range to hide the candidate's
+// errors, and at the tolerance itself either verdict is false.
+test "a candidate that's right at the tolerance seldom gets any verdict" {
+  tolerance = each(-0.05, 0.0, 0.1)
+  var judge = Judge(tolerance, 0.2)
+  judge.record(:baseline, Counts { successes: 9 * 10.pow(17), failures: 10.pow(17) })
+  chance = chance_of_ever(0.1 + tolerance, 150, totals => {
+    with_candidate(judge, totals).verdict() != :wait
+  })
+
+  expect 0.0 < chance <= 0.2
+}
+
+fn draw(edit rng: random.Rng, rate: F64, size: Int) -> Counts {
+  var failures = 0
+  for _ in 0..size {
+    if rng.chance(rate) { failures += 1 }
+  }
+
+  Counts { successes: size - failures, failures }
+}
+
+// Runs a trial against a baseline that fails 10% of the time, with a tolerance of 5 points. Its
+// operator peeks after each batch, and sends the next to the side whose range is wider.
+fn first_verdict(seed: Int, candidate_rate: F64, batches: Int) -> Verdict {
+  var judge = Judge(0.05, 0.1), rng = random.new(seed)
+  for batch in 1..=batches {
+    (candidate, baseline) = (judge.evidence().candidate, judge.evidence().baseline)
+    if candidate.high - candidate.low > baseline.high - baseline.low {
+      judge.record(:candidate, draw(edit rng, candidate_rate, batch))
+    } else {
+      judge.record(:baseline, draw(edit rng, 0.1, batch))
+    }
+
+    verdict = judge.verdict()
+    if verdict != :wait { return verdict }
+  }
+
+  :wait
+}
+
+fn count_verdicts(wanted: Verdict, candidate_rate: F64, batches: Int) -> Int {
+  var count = 0
+  for seed in 0..50 {
+    if first_verdict(seed, candidate_rate, batches) == wanted { count += 1 }
+  }
+
+  count
+}
+
+test "peeking and steering the traffic don't bring false verdicts" {
+  expect count_verdicts(:wait, 0.15, 150) >= 45
+}
+
+test "a candidate that's as good as the baseline is promoted" {
+  expect count_verdicts(:promote, 0.1, 250) == 50
+}
+
+test "a candidate that's clearly worse is rolled back" {
+  expect count_verdicts(:roll_back, 0.25, 250) == 50
+}
