@@ -79,6 +79,8 @@ pub fn Judge.new(tolerance: F64, error_probability: F64) -> Judge fails SettingE
 
 // Returns all that has been recorded for one side.
 pub fn Judge.totals(self, side: Side) -> Counts {
+  claim result == if side == :candidate { @candidate } else { @baseline }
+
   match side {
     :candidate => @candidate
     :baseline => @baseline

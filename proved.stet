@@ -28,7 +28,8 @@ pub fn order_changes_nothing(judge: Judge, a: (Side, Counts), b: (Side, Counts))
 
 // A verdict can be false only if a true rate is outside its range.
 pub proof fn no_false_verdict_within_the_ranges(judge: Judge, candidate: F64, baseline: F64) {
-  require judge.evidence().candidate.has(candidate), judge.evidence().baseline.has(baseline)
+  require judge.evidence().candidate.low <= candidate <= judge.evidence().candidate.high
+  require judge.evidence().baseline.low <= baseline <= judge.evidence().baseline.high
 
   claim if candidate - baseline >= judge.tolerance { judge.verdict() != :promote }
   claim if candidate - baseline <= judge.tolerance { judge.verdict() != :roll_back }
