@@ -1,3 +1,5 @@
+import ./exact { ExactRange }
+
 // Each row has successes, failures, a log threshold, and the exact range's two ends, rounded
 // outward. They were printed by reference/ranges.py.
 const references: List<(Int, Int, F64, F64, F64)> = [
@@ -30,6 +32,14 @@ test "a range covers the exact one, and is barely wider" {
 
   slack = 1e-10 * (high - low) + 2e-14 * high + 1e-19
   expect range.low.is_near(low, slack) and range.high.is_near(high, slack)
+}
+
+// Other tests trust the model, so here it has to agree with mpmath to the last bit.
+test "the exact model puts each end where the reference does" {
+  (successes, failures, log_threshold, low, high) = each(references)
+  model = ExactRange(successes, failures, log_threshold)
+  expect model.starts_at_or_above(low) and not model.starts_at_or_above(low.nextafter(1.0))
+  expect model.ends_at_or_below(high) and not model.ends_at_or_below(high.nextafter(0.0))
 }
 
 test "with no outcomes, every rate is plausible" {
