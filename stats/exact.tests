@@ -27,6 +27,17 @@ pub fn ExactRange.ends_at_or_below(self, rate: F64) -> Bool {
   rate >= 1.0 or (@compare_with_observed(rate) > 0 and @rules_out(rate))
 }
 
+// A range that's too narrow breaks the bound on false verdicts, and one that's too wide holds up a
+// true verdict.
+pub fn ExactRange.expect_just_inside(self, low: F64, high: F64) {
+  expect @starts_at_or_above(low)
+  expect @ends_at_or_below(high)
+
+  slack = 1e-10 * (high - low) + 2e-14 * high + 1e-19
+  expect not @starts_at_or_above(low + slack)
+  expect not @ends_at_or_below(high - slack)
+}
+
 // Jeffreys' prior gives the outcomes a chance of (2s)! (2f)! / (s! f! n! 4^n).
 fn range_for(successes: Int, failures: Int, log_threshold: Integer) -> ExactRange {
   (s, f) = (Integer.from_int(successes), Integer.from_int(failures))

@@ -42,6 +42,36 @@ test "the exact model puts each end where the reference does" {
   expect model.ends_at_or_below(high) and not model.ends_at_or_below(high.nextafter(0.0))
 }
 
+fn expect_right_range(successes: Int, failures: Int, log_threshold: F64) {
+  range = plausible_rates(successes, failures, log_threshold)
+  ExactRange(successes, failures, log_threshold).expect_just_inside(range.low, range.high)
+}
+
+// With few failures the evidence changes slowly with the rate, so its error can move an end by more
+// than `rate_margin`. That error is largest near 16, where Stirling's series takes over. Without
+// `evidence_margin`, some of these ranges are too narrow.
+test "errors in the evidence never narrow the range of a short run" {
+  log_threshold = each(0.7, 3.0, 14.0)
+  expect_right_range(each(0..=20), each(0..=20), log_threshold)
+}
+
+const edge_counts = [0, 1, 2, 15, 16, 1000, 10.pow(9), 2.pow(53) + 1, 2.pow(62), Int.max_value()]
+
+test "a range is right at every pairing of small and huge counts" {
+  expect_right_range(each(edge_counts), each(edge_counts), each(0.7, 3.0, 14.0, 40.0, 745.0))
+}
+
+// A margin that's only just enough for the cases that were tried would fail on others. The numbers
+// are half of each margin, and are written out so that they don't shrink with it.
+test "rounding leaves at least half of each margin unused" {
+  (successes, failures) = (each(edge_counts), each(edge_counts))
+  log_threshold = each(0.7, 3.0, 14.0, 40.0, 745.0)
+  range = plausible_rates(successes, failures, log_threshold)
+  wider = ExactRange(successes, failures, log_threshold + 5e-11)
+  expect wider.starts_at_or_above(range.low * (1.0 + 5e-15))
+  expect range.high == 1.0 or wider.ends_at_or_below(range.high * (1.0 - 5e-15))
+}
+
 test "with no outcomes, every rate is plausible" {
   expect plausible_rates(0, 0, 3.0) == Range { low: 0.0, high: 1.0 }
 }
