@@ -19,6 +19,12 @@ pub fn ExactRange.new(successes: Int, failures: Int, log_threshold: F64) -> Exac
   range_for(successes, failures, digits.shl(places).shr(shift))
 }
 
+// Returns the range for one side of a judge, which may miss with half of the error probability.
+pub fn ExactRange.of_side(successes: Int, failures: Int, error_probability: F64) -> ExactRange {
+  (digits, shift) = as_fraction(error_probability)
+  range_for(successes, failures, ln(digits, shift + 1).neg())
+}
+
 pub fn ExactRange.starts_at_or_above(self, rate: F64) -> Bool {
   rate <= 0.0 or (@compare_with_observed(rate) < 0 and @rules_out(rate))
 }
