@@ -114,16 +114,14 @@ pub fn Judge.evidence(self) -> Evidence {
   claim 0.0 <= result.candidate.low <= result.candidate.high <= 1.0
   claim 0.0 <= result.baseline.low <= result.baseline.high <= 1.0
   claim -1.0 <= result.difference.low <= result.difference.high <= 1.0
-  claim result.difference.low == result.candidate.low - result.baseline.high
-  claim result.difference.high == result.candidate.high - result.baseline.low
+  claim just_spans(result.difference, result.candidate, result.baseline)
 
   // A verdict can be false only if one of the two ranges has missed, so each gets half of the error
   // probability. This is ln(2 / probability), in a form that can't overflow.
   log_threshold = 2.0.ln() - @error_probability.ln()
   candidate = sequence.plausible_rates(@candidate.successes, @candidate.failures, log_threshold)
   baseline = sequence.plausible_rates(@baseline.successes, @baseline.failures, log_threshold)
-  difference = Range { low: candidate.low - baseline.high, high: candidate.high - baseline.low }
-  Evidence { candidate, baseline, difference }
+  Evidence { candidate, baseline, difference: difference_between(candidate, baseline) }
 }
 
 // Returns the verdict on the outcomes so far. Act on the first that isn't `wait`: the judge doesn't
@@ -132,12 +130,57 @@ pub fn Judge.verdict(self) -> Verdict {
   claim (result == :promote) == (@evidence().difference.high < @tolerance)
   claim (result == :roll_back) == (@evidence().difference.low > @tolerance)
 
-  // The comparisons are strict, so rounding the difference's ends can't bring about a verdict.
+  // The comparisons are strict, since either verdict is false of a difference at the tolerance.
   difference = @evidence().difference
   if difference.high < @tolerance { return :promote }
   if difference.low > @tolerance { return :roll_back }
   :wait
 }
+
+// Returns a range that holds any rate in the first range less any in the second. A subtraction may
+// round inward, so each end is moved out a little.
+fn difference_between(candidate: Range, baseline: Range) -> Range {
+  proved require 0.0 <= candidate.low <= candidate.high <= 1.0
+  proved require 0.0 <= baseline.low <= baseline.high <= 1.0
+
+  claim -1.0 <= result.low <= result.high <= 1.0
+  claim just_spans(result, candidate, baseline)
+
+  Range {
+    low: max(just_below(candidate.low - baseline.high), -1.0),
+    high: min(just_above(candidate.high - baseline.low), 1.0),
+  }
+}
+
+// A float that's strictly beyond a rounded difference is beyond the exact one too.
+spec fn just_spans(difference: Range, candidate: Range, baseline: Range) -> Bool {
+  low = candidate.low - baseline.high
+  high = candidate.high - baseline.low
+  (difference.low < low or difference.low == -1.0)
+    and (difference.high > high or difference.high == 1.0)
+    and difference.low >= low - 1e-15
+    and difference.high <= high + 1e-15
+}
+
+fn just_below(number: F64) -> F64 {
+  proved require -1.0 <= number <= 1.0
+
+  claim number - 1e-15 <= result < number
+
+  number - nudge(number)
+}
+
+fn just_above(number: F64) -> F64 {
+  proved require -1.0 <= number <= 1.0
+
+  claim number < result <= number + 1e-15
+
+  number + nudge(number)
+}
+
+// This is enough to reach another float, even from 0. `nextafter` would do the job, but the prover
+// can't follow it.
+fn nudge(number: F64) -> F64 { number.abs() * 2.3e-16 + 1e-50 }
 
 fn Counts.plus(self, batch: Counts) -> Counts fails CountError {
   proved require is_countable(self)

@@ -26,13 +26,20 @@ pub fn order_changes_nothing(judge: Judge, a: (Side, Counts), b: (Side, Counts))
   forward == backward
 }
 
-// A verdict can be false only if a true rate is outside its range.
+// The difference's range can miss, or a verdict be false, only if a true rate is outside its range.
 pub proof fn no_false_verdict_within_the_ranges(judge: Judge, candidate: F64, baseline: F64) {
   require judge.evidence().candidate.low <= candidate <= judge.evidence().candidate.high
   require judge.evidence().baseline.low <= baseline <= judge.evidence().baseline.high
 
+  claim judge.evidence().difference.low <= candidate - baseline <= judge.evidence().difference.high
   claim if candidate - baseline >= judge.tolerance { judge.verdict() != :promote }
   claim if candidate - baseline <= judge.tolerance { judge.verdict() != :roll_back }
+
+  evidence = judge.evidence()
+  prove evidence.candidate.low - evidence.baseline.high <= candidate - baseline
+  prove candidate - baseline <= evidence.candidate.high - evidence.baseline.low
+  prove -1.0 <= candidate - baseline <= 1.0
+  prove evidence.difference.low <= candidate - baseline <= evidence.difference.high
 }
 
 pub proof fn no_verdict_before_any_outcome(judge: Judge) {

@@ -1,4 +1,4 @@
-"""Prints the rows of `references` in stats/sequence.tests. It needs mpmath.
+"""Prints the rows of `references` in stats/sequence.tests and tests/ranges.tests. It needs mpmath.
 
 It solves the mixture's defining equation in 80 digits, and shares no formula with the package.
 """
@@ -33,6 +33,17 @@ CASES = [
     (10**18, 10**16, 745.0),
 ]
 
+# Each is (error probability, the candidate's successes and failures, the baseline's).
+DIFFERENCE_CASES = [
+    (0.05, (10**6 - 1, 1), (0, 0)),
+    (0.05, (0, 0), (10**6 - 1, 1)),
+    (0.05, (10**6, 1), (0, 0)),
+    (0.05, (19620, 381), (49000, 1000)),
+    (0.5, (10**18, 20), (0, 5)),
+    (1e-9, (10**15, 3), (10**6, 0)),
+    (5e-324, (10**9, 10**9), (10**5, 10**3)),
+]
+
 
 def exact_end(successes, failures, log_threshold, edge):
     total = successes + failures
@@ -50,13 +61,32 @@ def exact_end(successes, failures, log_threshold, edge):
     return outside
 
 
-def rounded_end(case, edge):
-    """Returns the nearest float that's at the exact end or outside it."""
-    exact = exact_end(*case, edge)
-    end = float(exact)
-    return math.nextafter(end, edge) if (end < exact if edge else end > exact) else end
+def rounded_outward(low, high):
+    """Returns the narrowest range of floats that covers the exact one."""
+    below, above = float(low), float(high)
+    return (
+        math.nextafter(below, -math.inf) if below > low else below,
+        math.nextafter(above, math.inf) if above < high else above,
+    )
+
+
+def exact_range(successes, failures, log_threshold):
+    if successes + failures == 0:
+        return mpf(0), mpf(1)
+    return tuple(exact_end(successes, failures, log_threshold, edge) for edge in (0, 1))
+
+
+def exact_difference(probability, candidate, baseline):
+    log_threshold = log(2 / mpf(probability))
+    candidate_low, candidate_high = exact_range(*candidate, log_threshold)
+    baseline_low, baseline_high = exact_range(*baseline, log_threshold)
+    return candidate_low - baseline_high, candidate_high - baseline_low
 
 
 if __name__ == "__main__":
+    print("stats/sequence.tests")
     for case in CASES:
-        print(f"  {(*case, rounded_end(case, 0), rounded_end(case, 1))},")
+        print(f"  {(*case, *rounded_outward(*exact_range(*case)))},")
+    print("tests/ranges.tests")
+    for case in DIFFERENCE_CASES:
+        print(f"  {(*case, *rounded_outward(*exact_difference(*case)))},")

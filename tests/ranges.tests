@@ -1,6 +1,7 @@
 // Compares the ranges that a user is given with the exact ones, at any counts and any probability.
 
-import canary { Counts, Judge, Side }
+import canary { Counts, Evidence, Judge, Side }
+import math
 import random
 import /stats/exact { ExactRange }
 
@@ -47,6 +48,12 @@ fn expect_right_ranges(judge: Judge) {
     model = ExactRange.of_side(seen.successes, seen.failures, judge.error_probability)
     model.expect_just_inside(range.low, range.high)
   }
+
+  // Those two cover their exact ranges, so the difference does too if it spans them. These sums are
+  // exact, since a plain subtraction would share the judge's rounding.
+  Evidence { candidate, baseline, difference } = evidence
+  expect 0.0 <= math.exact_sum([candidate.low, -baseline.high, -difference.low]) <= 1e-15
+  expect 0.0 <= math.exact_sum([difference.high, -candidate.high, baseline.low]) <= 1e-15
 }
 
 test "the ranges are right for the chosen error probability, however small or large" {
@@ -56,4 +63,28 @@ test "the ranges are right for the chosen error probability, however small or la
 test "the ranges are right for any judge" (seed: Int) {
   var rng = random.new(seed)
   for _ in 0..10 { expect_right_ranges(random_judge(edit rng)) }
+}
+
+// Each row has an error probability, each side's successes and failures, and the two ends of the
+// exact range for the difference, rounded outward. They were printed by reference/ranges.py.
+// Rounding to the nearest float would leave the first two 5e-17 too narrow.
+const references: List<(F64, (Int, Int), (Int, Int), F64, F64)> = [
+  (0.05, (999999, 1), (0, 0), -0.9999999999929476, 1.453888190100624e-05),
+  (0.05, (0, 0), (999999, 1), -1.453888190100624e-05, 0.9999999999929476),
+  (0.05, (1000000, 1), (0, 0), -0.9999999999929476, 1.4538867899159221e-05),
+  (0.05, (19620, 381), (49000, 1000), -0.007565431266921219, 0.005993016760289993),
+  (0.5, (1000000000000000000, 20), (0, 5), -1.0, -0.5725430122308955),
+  (1e-09, (1000000000000000, 3), (1000000, 0), -2.8896115863614404e-05, 5.038886835244235e-14),
+  (5e-324, (1000000000, 1000000000), (100000, 1000), 0.47237949234098825, 0.49829502024500644),
+]
+
+test "the range for the difference covers the exact one, and is barely wider" {
+  (probability, first, second, low, high) = each(references)
+  candidate = Counts { successes: first.0, failures: first.1 }
+  baseline = Counts { successes: second.0, failures: second.1 }
+  range = judge_with(probability, candidate, baseline).evidence().difference
+  expect range.low <= low and high <= range.high
+
+  slack = 1e-10 * (high - low)
+  expect range.low.is_near(low, slack) and range.high.is_near(high, slack)
 }
