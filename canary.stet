@@ -114,6 +114,8 @@ pub fn Judge.evidence(self) -> Evidence {
   claim 0.0 <= result.candidate.low <= result.candidate.high <= 1.0
   claim 0.0 <= result.baseline.low <= result.baseline.high <= 1.0
   claim -1.0 <= result.difference.low <= result.difference.high <= 1.0
+  claim result.candidate == range_at_half(@error_probability, @candidate)
+  claim result.baseline == range_at_half(@error_probability, @baseline)
   claim just_spans(result.difference, result.candidate, result.baseline)
 
   // A verdict can be false only if one of the two ranges has missed, so each gets half of the error
@@ -122,6 +124,13 @@ pub fn Judge.evidence(self) -> Evidence {
   candidate = sequence.plausible_rates(@candidate.successes, @candidate.failures, log_threshold)
   baseline = sequence.plausible_rates(@baseline.successes, @baseline.failures, log_threshold)
   Evidence { candidate, baseline, difference: difference_between(candidate, baseline) }
+}
+
+// The range that misses a side's true rate with at most half of this probability.
+spec fn range_at_half(probability: F64, seen: Counts) -> Range {
+  require is_countable(seen)
+
+  sequence.plausible_rates(seen.successes, seen.failures, 2.0.ln() - probability.ln())
 }
 
 // Returns the verdict on the outcomes so far. Act on the first that isn't `wait`: the judge doesn't

@@ -47,3 +47,25 @@ pub proof fn no_verdict_before_any_outcome(judge: Judge) {
 
   claim judge.verdict() == :wait
 }
+
+// Neither side is held to another standard than the other, and neither the tolerance nor the other
+// side's outcomes can move a rate's range.
+pub proof fn both_sides_are_weighed_alike(a: Judge, b: Judge) {
+  require identical(a.error_probability, b.error_probability), a.candidate == b.baseline
+
+  claim a.evidence().candidate == b.evidence().baseline
+}
+
+// Someone who tolerates some increase, or none, never loses a candidate that hasn't failed.
+pub proof fn no_roll_back_without_a_failure(judge: Judge) {
+  require judge.tolerance >= 0.0, judge.candidate.failures == 0
+
+  claim judge.verdict() != :roll_back
+}
+
+// Someone who tolerates no increase is never given a candidate that hasn't succeeded.
+pub proof fn no_promotion_without_a_success(judge: Judge) {
+  require judge.tolerance <= 0.0, judge.candidate.successes == 0
+
+  claim judge.verdict() != :promote
+}
