@@ -25,13 +25,52 @@ pub fn plausible_rates(successes: Int, failures: Int, log_threshold: F64) -> Ran
   claim if failures == 0 { result.low == 0.0 }
   claim if successes == 0 { result.high == 1.0 }
 
+  // On the way from the observed rate to an end is a rate that's ruled out with room to spare.
+  claim result.low == 0.0 or any rate: F64 {
+    is_well_out(successes, failures, log_threshold, rate)
+      and result.low <= rate <= observed_rate(successes, failures)
+  }
+
+  claim result.high == 1.0 or any rate: F64 {
+    is_well_out(successes, failures, log_threshold, rate)
+      and observed_rate(successes, failures) <= rate <= result.high
+  }
+
   if successes == 0 and failures == 0 { return Range { low: 0.0, high: 1.0 } }
 
   mixture = Mixture(successes, failures)
-  observed = F64(failures) / (F64(successes) + F64(failures))
+  observed = observed_rate(successes, failures)
   low = find_end(mixture, log_threshold + evidence_margin, observed, 0.0)
   high = find_end(mixture, log_threshold + evidence_margin, observed, 1.0)
+  prove low == 0.0 or is_well_out(successes, failures, log_threshold, low)
+  prove high == 1.0 or is_well_out(successes, failures, log_threshold, high)
+  with_rate_margin(low, high)
+}
+
+fn observed_rate(successes: Int, failures: Int) -> F64 {
+  require successes >= 0, failures >= 0, successes > 0 or failures > 0
+
+  claim 0.0 <= result <= 1.0
+  claim if failures == 0 { result == 0.0 }
+  claim if successes == 0 { result == 1.0 }
+
+  F64(failures) / (F64(successes) + F64(failures))
+}
+
+fn with_rate_margin(low: F64, high: F64) -> Range {
+  proved require 0.0 <= low <= high <= 1.0
+
+  claim 0.0 <= result.low <= low and high <= result.high <= 1.0
+
   Range { low: low * (1.0 - rate_margin), high: min(high * (1.0 + rate_margin), 1.0) }
+}
+
+// The margin is written out, so that the claims don't shrink with `evidence_margin`.
+spec fn is_well_out(successes: Int, failures: Int, log_threshold: F64, rate: F64) -> Bool {
+  require 0 <= successes <= Int.max_value(), 0 <= failures <= Int.max_value()
+
+  (successes > 0 or failures > 0)
+    and Mixture(successes, failures).log_evidence_against(rate) >= log_threshold + 1e-10
 }
 
 // Looks from the observed rate toward an edge, 0 or 1, for the nearest rate that's ruled out, and
