@@ -81,11 +81,21 @@ fn find_end(mixture: Mixture, log_threshold: F64, observed: F64, edge: F64) -> F
   claim edge <= result <= observed or observed <= result <= edge
   claim result == edge or mixture.log_evidence_against(result) >= log_threshold
 
+  // It goes no further than it has to.
+  claim any rate: F64 {
+    (rate == observed or not (mixture.log_evidence_against(rate) >= log_threshold))
+      and (result - rate).abs() <= 3e-15
+  }
+
+  prove halved(bisections) <= 1e-19 by { unfold halved(bisections) 65 }
   var inside = observed, outside = edge
-  for _ in 0..bisections {
+  for step in 0..bisections {
+    invariant inside == observed or not (mixture.log_evidence_against(inside) >= log_threshold)
+    invariant (outside - inside).abs() <= halved(step) + 2e-15
     invariant edge <= outside <= inside <= observed or observed <= inside <= outside <= edge
 
     middle = (inside + outside) / 2.0
+    proof bisecting_halves_the_gap(inside, outside, halved(step))
     if not (inside < middle < outside or outside < middle < inside) { break }
     if mixture.log_evidence_against(middle) >= log_threshold {
       outside = middle
@@ -95,4 +105,20 @@ fn find_end(mixture: Mixture, log_threshold: F64, observed: F64, edge: F64) -> F
   }
 
   outside
+}
+
+spec fn halved(times: Int) -> F64 {
+  claim 0.0 <= result <= 1.0
+
+  if times <= 0 { 1.0 } else { halved(times - 1) / 2.0 }
+}
+
+// The 2e-15 allows for rounding.
+proof fn bisecting_halves_the_gap(a: F64, b: F64, gap: F64) {
+  require 0.0 <= a <= 1.0, 0.0 <= b <= 1.0, 0.0 <= gap <= 1.0, (b - a).abs() <= gap + 2e-15
+
+  spec middle = (a + b) / 2.0
+
+  claim (middle - a).abs() <= gap / 2.0 + 2e-15 and (b - middle).abs() <= gap / 2.0 + 2e-15
+  claim a < middle < b or b < middle < a or (b - a).abs() <= 3e-15
 }
