@@ -1,6 +1,6 @@
 // Laws about several calls of a judge. They call it as a user would.
 
-import ./canary { Counts, Judge, Side }
+import ./canary { Counts, Judge, Range, Side }
 
 // Two batches leave a judge just as their sum does, so by repeating this, any number do.
 pub fn splitting_a_batch_changes_nothing(judge: Judge, side: Side, a: Counts, b: Counts) -> Bool {
@@ -36,10 +36,15 @@ pub proof fn no_false_verdict_within_the_ranges(judge: Judge, candidate: F64, ba
   claim if candidate - baseline <= judge.tolerance { judge.verdict() != :roll_back }
 
   evidence = judge.evidence()
-  prove evidence.candidate.low - evidence.baseline.high <= candidate - baseline
-  prove candidate - baseline <= evidence.candidate.high - evidence.baseline.low
-  prove -1.0 <= candidate - baseline <= 1.0
+  rounding_keeps_the_order(evidence.candidate, evidence.baseline, candidate, baseline)
   prove evidence.difference.low <= candidate - baseline <= evidence.difference.high
+}
+
+proof fn rounding_keeps_the_order(first: Range, second: Range, a: F64, b: F64) {
+  require 0.0 <= first.low <= a <= first.high <= 1.0, 0.0 <= second.low <= b <= second.high <= 1.0
+
+  claim first.low - second.high <= a - b <= first.high - second.low
+  claim -1.0 <= a - b <= 1.0
 }
 
 pub proof fn no_verdict_before_any_outcome(judge: Judge) {
