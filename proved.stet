@@ -4,6 +4,8 @@ import ./canary { Counts, Judge, Range, Side }
 
 // Two batches leave a judge just as their sum does, so by repeating this, any number do.
 pub fn splitting_a_batch_changes_nothing(judge: Judge, side: Side, a: Counts, b: Counts) -> Bool {
+  claim never panics
+  claim succeeds == has_room(judge.totals(side), a, b)
   claim if succeeds { result }
 
   var split = copy judge, whole = copy judge
@@ -12,10 +14,18 @@ pub fn splitting_a_batch_changes_nothing(judge: Judge, side: Side, a: Counts, b:
 
   sum = Counts { successes: a.successes + b.successes, failures: a.failures + b.failures }
   whole.record(side, sum) catch _ { return false }
-  split == whole
+  split == whole and split.evidence() == whole.evidence()
 }
 
 pub fn order_changes_nothing(judge: Judge, a: (Side, Counts), b: (Side, Counts)) -> Bool {
+  claim never panics
+  claim succeeds
+    == if a.0 == b.0 {
+      has_room(judge.totals(a.0), a.1, b.1)
+    } else {
+      has_room(judge.totals(a.0), a.1, Counts {}) and has_room(judge.totals(b.0), b.1, Counts {})
+    }
+
   claim if succeeds { result }
 
   var forward = copy judge, backward = copy judge
@@ -23,7 +33,16 @@ pub fn order_changes_nothing(judge: Judge, a: (Side, Counts), b: (Side, Counts))
   forward.record(b.0, b.1)
   backward.record(b.0, b.1) catch _ { return false }
   backward.record(a.0, a.1) catch _ { return false }
-  forward == backward
+  forward == backward and forward.evidence() == backward.evidence()
+}
+
+spec fn has_room(seen: Counts, a: Counts, b: Counts) -> Bool {
+  a.successes >= 0
+    and a.failures >= 0
+    and b.successes >= 0
+    and b.failures >= 0
+    and seen.successes + seen.failures + a.successes + a.failures + b.successes + b.failures
+      <= Int.max_value()
 }
 
 // The difference's range can miss, or a verdict be false, only if a true rate is outside its range.
