@@ -1,9 +1,9 @@
 // Tests of the judge's statistical promises. They know nothing of how its ranges are made.
 
-import canary { Counts, Judge, Verdict }
+import canary { Counts, Judge, Side, Verdict }
 import random
 
-// Returns the exact chance that `has_erred` is ever true of the candidate's totals, when it's asked
+// Returns the exact chance that `has_erred` is ever true of one side's totals, when it's asked
 // after each of so many outcomes. It follows every path, and drops each where it first errs.
 fn chance_of_ever(rate: F64, outcomes: Int, has_erred: fn(Counts) -> Bool) -> F64 {
   var chance_by_failures: List<F64> = [1.0], total = 0.0
@@ -27,32 +27,36 @@ fn chance_of_ever(rate: F64, outcomes: Int, has_erred: fn(Counts) -> Bool) -> F6
   total
 }
 
-fn with_candidate(judge: Judge, totals: Counts) -> Judge {
+fn with_totals(judge: Judge, side: Side, totals: Counts) -> Judge {
   var next = copy judge
-  next.record(:candidate, totals) catch _ { panic("the totals are small") }
+  next.record(side, totals) catch _ { panic("the totals are small") }
   next
 }
 
 test "the chance that a range ever misses is within its half of the error probability" {
+  side = each(Side.all)
   rate = each(0.01, 0.2, 0.5, 0.97)
-  probability = each(0.01, 0.5)
+  probability = each(1e-6, 0.01, 0.5)
   judge = Judge(0.0, probability)
   chance = chance_of_ever(rate, 200, totals => {
-    not with_candidate(judge, totals).evidence().candidate.has(rate)
+    evidence = with_totals(judge, side, totals).evidence()
+    range = if side == :candidate { evidence.candidate } else { evidence.baseline }
+    not range.has(rate)
   })
 
   expect chance <= probability / 2.0
   expect chance >= probability / 20.0  // Needlessly wide ranges would fail here.
 }
 
-// A baseline that's known almost exactly leaves no slack in its range to hide the candidate's
-// errors, and at the tolerance itself either verdict is false.
+// A side that's known almost exactly leaves no slack in its range to hide the other's errors, and
+// at the tolerance itself either verdict is false.
 test "a candidate that's right at the tolerance seldom gets any verdict" {
-  tolerance = each(-0.05, 0.0, 0.1)
-  var judge = Judge(tolerance, 0.2)
-  judge.record(:baseline, Counts { successes: 9 * 10.pow(17), failures: 10.pow(17) })
-  chance = chance_of_ever(0.1 + tolerance, 150, totals => {
-    with_candidate(judge, totals).verdict() != :wait
+  (known, watched) = each((Side.baseline, Side.candidate), (Side.candidate, Side.baseline))
+  excess = each(-0.05, 0.0, 0.1)
+  var judge = Judge(if watched == :candidate { excess } else { -excess }, 0.2)
+  judge.record(known, Counts { successes: 9 * 10.pow(17), failures: 10.pow(17) })
+  chance = chance_of_ever(0.1 + excess, 150, totals => {
+    with_totals(judge, watched, totals).verdict() != :wait
   })
 
   expect 0.0 < chance <= 0.2
