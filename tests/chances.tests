@@ -110,3 +110,27 @@ test "a candidate that's as good as the baseline is promoted" {
 test "a candidate that's clearly worse is rolled back" {
   expect count_verdicts(:roll_back, 0.25, 250) == 50
 }
+
+// By Pinsker's inequality, a range needn't reach further from the observed rate than the square
+// root of (ln(2 / probability) + 23) / 2n, where 23 is what peeking may cost at the largest counts.
+// So this many outcomes bring each range within half of the gap.
+test "any clear difference gets its verdict within a known number of outcomes" {
+  probability = each(5e-324, 1e-9, 0.05, 0.999)
+  gap = each(0.1, 1e-3, 1e-7)
+  enough = 2.0 * (2.0.ln() - probability.ln() + 23.0) / (gap * gap)
+  hundreds = (enough / 100.0).ceil().to_int() else panic("it fits in an Int")
+
+  percents = [0, 2, 50, 97, 100]
+  (candidate, baseline) = (each(percents), each(percents))
+  (offset, wanted) = each((gap, Verdict.promote), (-gap, Verdict.roll_back))
+  tolerance = F64(candidate - baseline) / 100.0 + offset
+  if tolerance.abs() >= 1.0 { return }  // A judge refuses these.
+
+  var judge = Judge(tolerance, probability)
+  for (side, percent) in [(Side.candidate, candidate), (Side.baseline, baseline)] {
+    failures = hundreds * percent
+    judge.record(side, Counts { successes: hundreds * 100 - failures, failures })
+  }
+
+  expect judge.verdict() == wanted
+}
