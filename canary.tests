@@ -81,6 +81,12 @@ test "each side gets half of the error probability" {
   expect evidence.difference.low == -1.0 and evidence.difference.high.is_near(0.975, 1e-10)
 }
 
+test "a range has both of its ends, and nothing beyond them" {
+  range = Range { low: -0.25, high: 0.5 }
+  expect [-0.25, 0.0, 0.5].all(number => range.has(number))
+  expect not range.has(each((-0.25).nextafter(-1.0), 0.5.nextafter(1.0), F64.nan()))
+}
+
 test "a range that just touches the tolerance means wait" {
   (candidate, baseline) = (out_of(1000, 30), out_of(1000, 20))
   range = judge_with(0.0, 0.05, candidate, baseline).evidence().difference
