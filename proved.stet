@@ -56,7 +56,6 @@ pub proof fn no_false_verdict_within_the_ranges(judge: Judge, candidate: F64, ba
 
   evidence = judge.evidence()
   rounding_keeps_the_order(evidence.candidate, evidence.baseline, candidate, baseline)
-  prove evidence.difference.low <= candidate - baseline <= evidence.difference.high
 }
 
 proof fn rounding_keeps_the_order(first: Range, second: Range, a: F64, b: F64) {

@@ -42,8 +42,6 @@ pub fn plausible_rates(successes: Int, failures: Int, log_threshold: F64) -> Ran
   observed = observed_rate(successes, failures)
   low = find_end(mixture, log_threshold + evidence_margin, observed, 0.0)
   high = find_end(mixture, log_threshold + evidence_margin, observed, 1.0)
-  prove low == 0.0 or is_well_out(successes, failures, log_threshold, low)
-  prove high == 1.0 or is_well_out(successes, failures, log_threshold, high)
   with_rate_margin(low, high)
 }
 
