@@ -18,8 +18,8 @@
 3. The same outcomes give me the same evidence, singly or in batches, and in any order.
 4. Each outcome that I record is counted once, on its own side. A batch that's refused changes
    nothing.
-5. Huge counts and tiny probabilities never give me a crash, a NaN or a rate's range that's too
-   narrow.
+5. Huge counts and tiny probabilities never give me a crash, a NaN or a range that's too narrow,
+   whether it's for a rate or for the difference.
 6. If the difference is clearly on one side of my tolerance, I get a verdict in the end.
 
 ## Other rules

@@ -49,25 +49,49 @@ For a whole rollout with a deadline, try the demo: `stet run examples/rollout.st
 Each rate has a confidence sequence, made from a beta-binomial mixture with Jeffreys' prior. A rate
 is ruled out while the mixture explains the outcomes at least `2 / error_probability` times better
 than it does. By Ville's inequality, each side's true rate is ever ruled out with at most half of
-the error probability. The range for the difference spans every pair of rates that's left.
+the error probability. The range for the difference spans every pair of rates that's left. All
+three ranges are widened a little, so that rounding can't make one too narrow.
 stats/mixture.stet says how the arithmetic stays accurate at huge counts.
 
 ## What's proved, and what's tested
 Proved, for every input:
 - The verdict is promote exactly when the range for the difference is below the tolerance, and roll
   back exactly when it's above. Before any outcome, it's wait.
-- A verdict can't be false while both true rates are inside their ranges.
+- While both true rates are inside their ranges, the range for the difference can't miss, even by a
+  rounding, and a verdict can't be false. Each of its ends is within about 1e-15 of where those two
+  ranges put it.
+- Both rates' ranges are made the same way, from that side's own totals and the threshold
+  `2 / error_probability`. Nothing else affects them.
+- A candidate that has never failed isn't rolled back, unless the tolerance is negative. One that
+  has never succeeded isn't promoted, unless the tolerance is positive.
 - A batch adds exactly its counts to its own side. Batches and settings are refused only as the
   table says, and a refused batch changes nothing.
-- Two accepted batches leave the judge the same in either order, and on one side, the same as their
-  sum does.
+- Two accepted batches give the same judge and the same evidence in either order, and on one side,
+  the same as their sum does.
 - No call panics. Each rate's range lies within 0 to 1, with its ends in order and never NaN.
 
-That the ranges are the right ones, and so the bound on false verdicts, rests on the argument above
-and is only tested:
-- The mixture is compared with a plain version, and the ranges with answers worked out in 80
-  digits, at up to 2^63 - 1 outcomes. Each has to cover the exact range, and be barely wider.
-- The chance that a range ever misses is added up over every possible run of 200 outcomes, at
-  several rates. So is that of a false verdict in 150, against a well-known baseline.
+Proved of the evidence as it's computed, whether or not that's accurate:
+- A rate's range runs from the observed rate to 0 or 1, or at least as far as a rate that's ruled
+  out with a margin.
+- The search for each end stops within 3e-15 of the observed rate, or of one that isn't ruled out
+  with that margin. That the end is then widened only a little is tested.
+
+The proofs stop at the logarithms. So **the bound on false verdicts isn't proved**, and nor is it
+that a rate's range covers the exact one, or that a verdict ever comes. Those rest on the argument
+above, and on these tests:
+- The mixture is compared with a plain version.
+- Both rates' ranges are compared with an exact model in big integers, at up to 2^63 - 1 outcomes,
+  and at error probabilities from 5e-324 to just under 1. Each has to cover the exact range, and be
+  barely wider. On a grid of small and huge counts, half of each margin for rounding has to be left.
+- That model, a rate's range and the range for the difference are each compared with answers that
+  reference/ranges.py worked out in 80 digits.
+- The chance that either side's range ever misses is added up over every possible run of 200
+  outcomes, at several rates and probabilities. So is that of a false verdict in 150, when the other
+  side's rate is well known.
+- A difference that's 0.1, 0.001 or 1e-7 from the tolerance gets its verdict within the number of
+  outcomes that theory allows, if the observed rates are the true ones.
 - In simulated trials that peek and steer the traffic, clear differences get the right verdict, and
   one that's at the tolerance seldom gets any.
+
+Only the settings and each batch's counts are checked at run time. Nothing checks that outcomes are
+independent, or that the rates hold steady.
