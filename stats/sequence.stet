@@ -21,19 +21,21 @@ const bisections = 64
 pub fn plausible_rates(successes: Int, failures: Int, log_threshold: F64) -> Range {
   require successes >= 0, failures >= 0
 
+  // This is written out, so that the claims don't share a slip in `observed_rate`.
+  spec share_failed = F64(failures) / (F64(successes) + F64(failures))
+
   claim 0.0 <= result.low <= result.high <= 1.0
+  claim if successes > 0 or failures > 0 { result.low <= share_failed <= result.high }
   claim if failures == 0 { result.low == 0.0 }
   claim if successes == 0 { result.high == 1.0 }
 
   // On the way from the observed rate to an end is a rate that's ruled out with room to spare.
   claim result.low == 0.0 or any rate: F64 {
-    is_well_out(successes, failures, log_threshold, rate)
-      and result.low <= rate <= observed_rate(successes, failures)
+    is_well_out(successes, failures, log_threshold, rate) and result.low <= rate <= share_failed
   }
 
   claim result.high == 1.0 or any rate: F64 {
-    is_well_out(successes, failures, log_threshold, rate)
-      and observed_rate(successes, failures) <= rate <= result.high
+    is_well_out(successes, failures, log_threshold, rate) and share_failed <= rate <= result.high
   }
 
   if successes == 0 and failures == 0 { return Range { low: 0.0, high: 1.0 } }
