@@ -71,10 +71,10 @@ Proved, for every input:
 - No call panics. Each rate's range lies within 0 to 1, with its ends in order and never NaN.
 
 Proved of the evidence as it's computed, whether or not that's accurate:
-- A rate's range runs from the observed rate to 0 or 1, or at least as far as a rate that's ruled
-  out with a margin.
-- The search for each end stops within 3e-15 of the observed rate, or of one that isn't ruled out
-  with that margin. That the end is then widened only a little is tested.
+- A rate's range holds the observed rate. On each side it runs to 0 or 1, or at least as far as a
+  rate that's ruled out with a margin.
+- Neither end lies more than 2e-14 beyond the observed rate, or beyond one that isn't ruled out with
+  that margin.
 
 The proofs stop at the logarithms. So **the bound on false verdicts isn't proved**, and nor is it
 that a rate's range covers the exact one, or that a verdict ever comes. Those rest on the argument

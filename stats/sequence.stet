@@ -38,13 +38,33 @@ pub fn plausible_rates(successes: Int, failures: Int, log_threshold: F64) -> Ran
     is_well_out(successes, failures, log_threshold, rate) and share_failed <= rate <= result.high
   }
 
+  // Each end is next to a rate that has to stay in, so ruling out nothing won't do.
+  claim any rate: F64 {
+    (rate == share_failed or is_left_in(successes, failures, log_threshold, rate))
+      and result.low >= rate - 2e-14
+  }
+
+  claim any rate: F64 {
+    (rate == share_failed or is_left_in(successes, failures, log_threshold, rate))
+      and result.high <= rate + 2e-14
+  }
+
   if successes == 0 and failures == 0 { return Range { low: 0.0, high: 1.0 } }
 
   mixture = Mixture(successes, failures)
   observed = observed_rate(successes, failures)
   low = find_end(mixture, log_threshold + evidence_margin, observed, 0.0)
   high = find_end(mixture, log_threshold + evidence_margin, observed, 1.0)
-  with_rate_margin(low, high)
+  range = with_rate_margin(low, high)
+  prove every rate: F64 {
+    if 0.0 <= rate <= 1.0 and (low - rate).abs() <= 3e-15 { range.low >= rate - 2e-14 }
+  }
+
+  prove every rate: F64 {
+    if 0.0 <= rate <= 1.0 and (high - rate).abs() <= 3e-15 { range.high <= rate + 2e-14 }
+  }
+
+  range
 }
 
 fn observed_rate(successes: Int, failures: Int) -> F64 {
@@ -61,6 +81,7 @@ fn with_rate_margin(low: F64, high: F64) -> Range {
   proved require 0.0 <= low <= high <= 1.0
 
   claim 0.0 <= result.low <= low and high <= result.high <= 1.0
+  claim result.low >= low - 1.2e-14 and result.high <= high + 1.2e-14
 
   Range { low: low * (1.0 - rate_margin), high: min(high * (1.0 + rate_margin), 1.0) }
 }
@@ -73,6 +94,13 @@ spec fn is_well_out(successes: Int, failures: Int, log_threshold: F64, rate: F64
     and Mixture(successes, failures).log_evidence_against(rate) >= log_threshold + 1e-10
 }
 
+// Outside 0 to 1 the evidence may be NaN, which would pass for a rate that isn't ruled out.
+spec fn is_left_in(successes: Int, failures: Int, log_threshold: F64, rate: F64) -> Bool {
+  require 0 <= successes <= Int.max_value(), 0 <= failures <= Int.max_value()
+
+  0.0 <= rate <= 1.0 and not is_well_out(successes, failures, log_threshold, rate)
+}
+
 // Looks from the observed rate toward an edge, 0 or 1, for the nearest rate that's ruled out, and
 // returns the edge if there's none. The evidence only grows that way, so all beyond are out too.
 fn find_end(mixture: Mixture, log_threshold: F64, observed: F64, edge: F64) -> F64 {
@@ -83,7 +111,8 @@ fn find_end(mixture: Mixture, log_threshold: F64, observed: F64, edge: F64) -> F
 
   // It goes no further than it has to.
   claim any rate: F64 {
-    (rate == observed or not (mixture.log_evidence_against(rate) >= log_threshold))
+    0.0 <= rate <= 1.0
+      and (rate == observed or not (mixture.log_evidence_against(rate) >= log_threshold))
       and (result - rate).abs() <= 3e-15
   }
 
