@@ -41,7 +41,9 @@ For a whole rollout with a deadline, try the demo: `stet run examples/rollout.st
 - **It's for one judge, with settings that were chosen beforehand.** Each fresh start on new
   outcomes is another chance to be wrong.
 - **Act on the first verdict.** The answer depends on the totals alone, so more outcomes can turn it
-  back to `:wait`.
+  back to `:wait`, or even reverse it.
+- **Promote means within the tolerance, and not healthy.** If the baseline fails every time,
+  as in an outage, even a candidate that's untried or always fails can be promoted.
 - **Set a deadline.** A difference near the tolerance may mean waiting forever. Even two sides that
   both fail 2% of the time need about 14,000 outcomes each, at the settings above.
 

@@ -108,11 +108,18 @@ test "a side with no outcomes may have any rate" {
   expect judge_with(0.01, 0.05, Counts {}, out_of(100_000, 100_000)).verdict() == :promote
 }
 
-test "more outcomes can take a verdict back" {
+test "a baseline that always fails lets any candidate be promoted" {
+  candidate = each(Counts {}, out_of(800, 800))
+  expect judge_with(0.01, 0.05, candidate, out_of(800, 800)).verdict() == :promote
+}
+
+test "more outcomes can take a verdict back, and then reverse it" {
   var judge = judge_with(0.01, 0.05, out_of(100, 50), out_of(100, 2))
   expect judge.verdict() == :roll_back
   judge.record(:candidate, Counts { successes: 1000 })
   expect judge.verdict() == :wait
+  judge.record(:candidate, Counts { successes: 100_000 })
+  expect judge.verdict() == :promote
 }
 
 test "the largest counts get the right verdict at any error probability" {
