@@ -1,6 +1,10 @@
 # Notes
 
 ## Open questions about the spec
+- **Whose job is it when failures arrive later than successes?** The spec has counts supplied "as
+  they arrive". If failures are timeouts, a bad candidate is then promoted before its first failure
+  is in. Here that counts as a rate that isn't steady, and it's the caller's job to hold outcomes
+  back, as README.md says. To help, the judge would have to be told how many requests are open.
 - **Should a verdict stick?** Here it doesn't. The answer depends on the totals alone, so more
   outcomes can turn promote or roll back into wait, or one into the other. A judge that remembered
   its verdicts, or its narrowest range, would answer differently for single outcomes than for one

@@ -38,6 +38,9 @@ For a whole rollout with a deadline, try the demo: `stet run examples/rollout.st
 ## Using it well
 - **The bound needs independent outcomes and steady rates.** Retries of one request, bursts of
   failures and rates that drift through the day all break it.
+- **Record outcomes in the order their requests started.** If failures are timeouts, the successes
+  arrive first, and a bad release can be promoted before its first failure is in. So wait until all
+  of a period's requests have ended, and record its successes and failures in one batch.
 - **It's for one judge, with settings that were chosen beforehand.** Each fresh start on new
   outcomes is another chance to be wrong.
 - **Act on the first verdict.** The answer depends on the totals alone, so more outcomes can turn it
@@ -96,4 +99,4 @@ above, and on these tests:
   one that's at the tolerance seldom gets any.
 
 Only the settings and each batch's counts are checked at run time. Nothing checks that outcomes are
-independent, or that the rates hold steady.
+independent and in order, or that the rates hold steady.

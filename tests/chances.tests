@@ -134,3 +134,30 @@ test "any clear difference gets its verdict within a known number of outcomes" {
 
   expect judge.verdict() == wanted
 }
+
+// Each second, both sides start 100 requests. The candidate fails 4 and the baseline 2, so it
+// should be rolled back. A success is known at once, but a failure is a timeout.
+const timeout_seconds = 30
+
+fn first_verdict_with_timeouts(seconds_to_hold_successes: Int) -> Verdict {
+  var judge = Judge(0.01, 0.05)
+  for second in 0..1000 {
+    for (side, failures) in [(Side.candidate, 4), (Side.baseline, 2)] {
+      judge.record(side, Counts {
+        successes: if second >= seconds_to_hold_successes { 100 - failures } else { 0 },
+        failures: if second >= timeout_seconds { failures } else { 0 },
+      })
+    }
+
+    verdict = judge.verdict()
+    if verdict != :wait { return verdict }
+  }
+
+  :wait
+}
+
+// README.md warns of this. The judge can't tell those first seconds from a flawless release.
+test "slow failures bring a false verdict, unless the successes are held back as long" {
+  expect first_verdict_with_timeouts(0) == :promote
+  expect first_verdict_with_timeouts(timeout_seconds) == :roll_back
+}
