@@ -5,16 +5,6 @@
   they arrive". If failures are timeouts, a bad candidate is then promoted before its first failure
   is in. Here that counts as a rate that isn't steady, and it's the caller's job to hold outcomes
   back, as README.md says. To help, the judge would have to be told how many requests are open.
-- **Should a verdict stick?** Here it doesn't. The answer depends on the totals alone, so more
-  outcomes can turn promote or roll back into wait, or one into the other. A judge that remembered
-  its verdicts, or its narrowest range, would answer differently for single outcomes than for one
-  batch.
-- **Is the tolerance absolute or relative?** Here it's absolute, since the spec compares it with a
-  difference: 0.01 lets a failure rate of 2% rise to 3%.
-- **May there be a verdict while one side has no outcomes?** Here there may, if it holds whatever
-  that side's rate is. So with a tolerance of 0.01, a baseline that's shown to fail over 99% of the
-  time lets an untried candidate be promoted, or one that always fails. At an error probability of
-  0.05, 800 failures are enough, as when a rollout starts during an outage.
 
 ## Rules that must always hold
 1. However often I ask, the chance that I'm ever given a false verdict is at most the probability
