@@ -43,20 +43,35 @@ CountError is Shown {
   }
 }
 
+pub type OpenError = negative_figure | too_many_requests
+
+OpenError is Shown {
+  fn text(self) -> Text {
+    match self {
+      :negative_figure => "the number of open requests can't be negative"
+      :too_many_requests =>
+        "one side can't have more than {Int.max_value()} requests, ended or open"
+    }
+  }
+}
+
 // The settings can't be changed, since choosing them to suit the outcomes would void the bound.
 pub type Judge {
   pub readonly tolerance: F64,
   pub readonly error_probability: F64,
   pub readonly candidate: Counts,
   pub readonly baseline: Counts,
+  pub readonly candidate_open: Int = 0,
+  pub readonly baseline_open: Int = 0,
 }
   claim -1.0 < @tolerance < 1.0 and 0.0 < @error_probability < 1.0
-  claim is_countable(@candidate) and is_countable(@baseline)
+  claim is_countable(@candidate, @candidate_open) and is_countable(@baseline, @baseline_open)
 
-spec fn is_countable(counts: Counts) -> Bool {
+spec fn is_countable(counts: Counts, open: Int) -> Bool {
   counts.successes >= 0
     and counts.failures >= 0
-    and counts.successes + counts.failures <= Int.max_value()
+    and open >= 0
+    and counts.successes + counts.failures + open <= Int.max_value()
 }
 
 // The tolerance is the increase in failure rate that's acceptable: 0.01 lets 2% rise to 3%. A
@@ -69,6 +84,8 @@ pub fn Judge.new(tolerance: F64, error_probability: F64) -> Judge fails SettingE
       and result.error_probability == error_probability
       and result.candidate == Counts {}
       and result.baseline == Counts {}
+      and result.candidate_open == 0
+      and result.baseline_open == 0
   }
 
   // No difference is beyond 1, so a tolerance of 5 that was meant as 5% would promote anything.
@@ -87,14 +104,15 @@ pub fn Judge.totals(self, side: Side) -> Counts {
   }
 }
 
-// Adds outcomes that haven't been recorded before, so don't pass it a running total.
+// Adds outcomes that haven't been recorded before, so don't pass it a running total. It leaves the
+// number of open requests as it was.
 pub fn Judge.record(edit self, side: Side, batch: Counts) fails CountError {
   spec before = (old self).totals(side)
   spec successes = before.successes + batch.successes
   spec failures = before.failures + batch.failures
+  spec requests = successes + failures + (old self).open_requests(side)
 
-  claim fails
-    == (batch.successes < 0 or batch.failures < 0 or successes + failures > Int.max_value())
+  claim fails == (batch.successes < 0 or batch.failures < 0 or requests > Int.max_value())
   claim if fails { identical(self, old self) }
   claim if succeeds {
     @totals(side).successes == successes and @totals(side).failures == failures
@@ -104,8 +122,44 @@ pub fn Judge.record(edit self, side: Side, batch: Counts) fails CountError {
   claim identical(self, Judge { ..old self, candidate: @candidate, baseline: @baseline })
 
   match side {
-    :candidate => @candidate = @candidate.plus(batch)
-    :baseline => @baseline = @baseline.plus(batch)
+    :candidate => @candidate = @candidate.plus(batch, @candidate_open)
+    :baseline => @baseline = @baseline.plus(batch, @baseline_open)
+  }
+}
+
+// Returns the number of open requests that was last given for one side, or 0 if none has been.
+pub fn Judge.open_requests(self, side: Side) -> Int {
+  claim result == if side == :candidate { @candidate_open } else { @baseline_open }
+
+  match side {
+    :candidate => @candidate_open
+    :baseline => @baseline_open
+  }
+}
+
+// Says how many of one side's requests have started and not yet ended, in place of the last figure.
+// Give the outcomes and the figure from the same moment, in either order, and then ask.
+pub fn Judge.set_open_requests(edit self, side: Side, open: Int) fails OpenError {
+  spec seen = (old self).totals(side)
+
+  claim fails == (open < 0 or seen.successes + seen.failures + open > Int.max_value())
+  claim if fails { identical(self, old self) }
+  claim if succeeds { @open_requests(side) == open }
+  claim every other: Side {
+    other == side or @open_requests(other) == (old self).open_requests(other)
+  }
+
+  claim identical(self, Judge {
+    ..old self,
+    candidate_open: @candidate_open,
+    baseline_open: @baseline_open,
+  })
+
+  if open < 0 { fail :negative_figure }
+  if open > @totals(side).room() { fail :too_many_requests }
+  match side {
+    :candidate => @candidate_open = open
+    :baseline => @baseline_open = open
   }
 }
 
@@ -128,7 +182,7 @@ pub fn Judge.evidence(self) -> Evidence {
 
 // The range that misses a side's true rate with at most half of this probability.
 spec fn range_at_half(probability: F64, seen: Counts) -> Range {
-  require is_countable(seen)
+  require is_countable(seen, 0)
 
   sequence.plausible_rates(seen.successes, seen.failures, 2.0.ln() - probability.ln())
 }
@@ -191,11 +245,18 @@ fn just_above(number: F64) -> F64 {
 // can't follow it.
 fn nudge(number: F64) -> F64 { number.abs() * 2.3e-16 + 1e-50 }
 
-fn Counts.plus(self, batch: Counts) -> Counts fails CountError {
-  proved require is_countable(self)
+// Room is kept for the open requests, since each will be an outcome.
+fn Counts.plus(self, batch: Counts, open: Int) -> Counts fails CountError {
+  proved require is_countable(self, open)
 
   if batch.successes < 0 or batch.failures < 0 { fail :negative_count }
-  room = Int.max_value() - @successes - @failures
-  if batch.successes > room - batch.failures { fail :too_many_outcomes }
+  if batch.successes > @room() - open - batch.failures { fail :too_many_outcomes }
   Counts { successes: @successes + batch.successes, failures: @failures + batch.failures }
+}
+
+// Returns how many more outcomes can be counted.
+fn Counts.room(self) -> Int {
+  proved require is_countable(self, 0)
+
+  Int.max_value() - @successes - @failures
 }

@@ -38,11 +38,46 @@ test "a side takes as many outcomes as an Int can count, and no more" {
   expect judge.totals(side) == Counts { successes: most - 1, failures: 1 }
 }
 
+test "a side's figure for open requests starts at 0, and a new one replaces the last" {
+  (side, other) = each((Side.candidate, Side.baseline), (Side.baseline, Side.candidate))
+  var judge = Judge(0.01, 0.05)
+  expect judge.open_requests(side) == 0
+  judge.set_open_requests(side, 500)
+  judge.set_open_requests(side, 30)
+  expect judge.open_requests(side) == 30 and judge.open_requests(other) == 0
+}
+
+test "outcomes don't alter the figure, and open requests aren't in the totals" {
+  side = each(Side.all)
+  var judge = Judge(0.01, 0.05)
+  judge.set_open_requests(side, 40)
+  judge.record(side, Counts { successes: 960, failures: 7 })
+  expect judge.open_requests(side) == 40
+  expect judge.totals(side) == Counts { successes: 960, failures: 7 }
+}
+
+test "a side's outcomes and open requests have to fit in an Int together" {
+  side = each(Side.all)
+  most = Int.max_value()
+  var judge = Judge(0.01, 0.05)
+  judge.record(side, Counts { successes: 10 })
+  judge.set_open_requests(side, most - 10)
+
+  before = copy judge
+  expect judge.set_open_requests(side, each(-1, Int.min_value())) fails :negative_figure
+  expect judge.set_open_requests(side, each(most - 9, most)) fails :too_many_requests
+  one = each(Counts { successes: 1 }, Counts { failures: 1 })
+  expect judge.record(side, one) fails :too_many_outcomes
+  expect judge == before and judge.open_requests(side) == most - 10
+}
+
 test "a refusal says what's allowed" {
   expect "{SettingError.bad_tolerance}".contains("above -1 and below 1")
   expect "{SettingError.bad_error_probability}".contains("above 0 and below 1")
   expect "{CountError.negative_count}".contains("negative")
   expect "{CountError.too_many_outcomes}".contains("9223372036854775807")
+  expect "{OpenError.negative_figure}".contains("open requests can't be negative")
+  expect "{OpenError.too_many_requests}".contains("9223372036854775807")
 }
 
 fn judge_with(tolerance: F64, probability: F64, candidate: Counts, baseline: Counts) -> Judge {

@@ -5,7 +5,7 @@ import ./canary { Counts, Judge, Range, Side }
 // Two batches leave a judge just as their sum does, so by repeating this, any number do.
 pub fn splitting_a_batch_changes_nothing(judge: Judge, side: Side, a: Counts, b: Counts) -> Bool {
   claim never panics
-  claim succeeds == has_room(judge.totals(side), a, b)
+  claim succeeds == has_room(judge, side, a, b)
   claim if succeeds { result }
 
   var split = copy judge, whole = copy judge
@@ -21,9 +21,9 @@ pub fn order_changes_nothing(judge: Judge, a: (Side, Counts), b: (Side, Counts))
   claim never panics
   claim succeeds
     == if a.0 == b.0 {
-      has_room(judge.totals(a.0), a.1, b.1)
+      has_room(judge, a.0, a.1, b.1)
     } else {
-      has_room(judge.totals(a.0), a.1, Counts {}) and has_room(judge.totals(b.0), b.1, Counts {})
+      has_room(judge, a.0, a.1, Counts {}) and has_room(judge, b.0, b.1, Counts {})
     }
 
   claim if succeeds { result }
@@ -36,13 +36,33 @@ pub fn order_changes_nothing(judge: Judge, a: (Side, Counts), b: (Side, Counts))
   forward == backward and forward.evidence() == backward.evidence()
 }
 
-spec fn has_room(seen: Counts, a: Counts, b: Counts) -> Bool {
+// If there's room for them in both orders, a batch and a figure give the same judge in both.
+pub fn a_figure_may_come_first_or_last(judge: Judge, side: Side, batch: Counts, open: Int) -> Bool {
+  spec seen = judge.totals(side)
+  spec ended = seen.successes + seen.failures + batch.successes + batch.failures
+
+  claim never panics
+  claim succeeds
+    == (has_room(judge, side, batch, Counts {}) and 0 <= open <= Int.max_value() - ended)
+
+  claim if succeeds { result }
+
+  var last = copy judge, first = copy judge
+  last.record(side, batch)
+  last.set_open_requests(side, open)
+  first.set_open_requests(side, open) catch _ { return false }
+  first.record(side, batch) catch _ { return false }
+  first == last and first.evidence() == last.evidence()
+}
+
+spec fn has_room(judge: Judge, side: Side, a: Counts, b: Counts) -> Bool {
+  seen = judge.totals(side)
   a.successes >= 0
     and a.failures >= 0
     and b.successes >= 0
     and b.failures >= 0
     and seen.successes + seen.failures + a.successes + a.failures + b.successes + b.failures
-      <= Int.max_value()
+      <= Int.max_value() - judge.open_requests(side)
 }
 
 // The difference's range can miss, or a verdict be false, only if a true rate is outside its range.
