@@ -91,6 +91,22 @@ pub proof fn no_verdict_before_any_outcome(judge: Judge) {
   claim judge.verdict() == :wait
 }
 
+// Whichever way the open requests end, a side's range already holds the share of all its requests
+// that will then have failed. So the outcomes that happen to arrive first can't rule that out.
+pub proof fn a_range_allows_for_every_ending(judge: Judge, side: Side, late_failures: Int) {
+  spec seen = judge.totals(side)
+  spec started = seen.successes + seen.failures + judge.open_requests(side)
+  spec range = if side == :candidate {
+    judge.evidence().candidate
+  } else {
+    judge.evidence().baseline
+  }
+
+  require started > 0, 0 <= late_failures <= judge.open_requests(side)
+
+  claim range.low <= F64(seen.failures + late_failures) / F64(started) <= range.high
+}
+
 // Neither side is held to another standard than the other, and neither the tolerance nor the other
 // side's outcomes can move a rate's range.
 pub proof fn both_sides_are_weighed_alike(a: Judge, b: Judge) {

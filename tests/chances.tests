@@ -33,20 +33,52 @@ fn with_totals(judge: Judge, side: Side, totals: Counts) -> Judge {
   next
 }
 
+fn misses(judge: Judge, side: Side, rate: F64) -> Bool {
+  evidence = judge.evidence()
+  range = if side == :candidate { evidence.candidate } else { evidence.baseline }
+  not range.has(rate)
+}
+
 test "the chance that a range ever misses is within its half of the error probability" {
   side = each(Side.all)
   rate = each(0.01, 0.2, 0.5, 0.97)
   probability = each(1e-6, 0.01, 0.5)
   judge = Judge(0.0, probability)
-  chance = chance_of_ever(rate, 200, totals => {
-    evidence = with_totals(judge, side, totals).evidence()
-    range = if side == :candidate { evidence.candidate } else { evidence.baseline }
-    not range.has(rate)
-  })
-
+  chance = chance_of_ever(rate, 200, totals => misses(with_totals(judge, side, totals), side, rate))
   expect chance <= probability / 2.0
   expect chance >= probability / 20.0  // Needlessly wide ranges would fail here.
 }
+
+// Returns the judge as it is while so many of a side's successes and failures have yet to arrive.
+fn with_late(judge: Judge, side: Side, totals: Counts, late: Counts) -> Judge {
+  arrived = Counts {
+    successes: totals.successes - late.successes,
+    failures: totals.failures - late.failures,
+  }
+
+  var next = with_totals(judge, side, arrived)
+  next.set_open_requests(side, late.successes + late.failures) catch _ { panic("it's small") }
+  next
+}
+
+// The totals here are of all the requests that have started. A path errs if the range misses with
+// none, one, half or all of its successes still open, and likewise its failures.
+test "late outcomes add nothing to the chance that a range ever misses" {
+  side = each(Side.all)
+  rate = each(0.05, 0.5, 0.9)
+  judge = Judge(0.0, 0.2)
+  chance = chance_of_ever(rate, 40, totals => {
+    parts_of(totals.successes).any(successes => parts_of(totals.failures).any(failures => {
+      misses(with_late(judge, side, totals, Counts { successes, failures }), side, rate)
+    }))
+  })
+
+  expect chance <= 0.1
+  expect chance
+    == chance_of_ever(rate, 40, totals => misses(with_totals(judge, side, totals), side, rate))
+}
+
+fn parts_of(count: Int) -> List<Int> { [0, min(count, 1), count / 2, count] }
 
 // A side that's known almost exactly leaves no slack in its range to hide the other's errors, and
 // at the tolerance itself either verdict is false.

@@ -1,12 +1,18 @@
 // Tests of what the judge says while some requests have started and not yet ended.
 
 import canary { Counts, Judge, Range, Side, Verdict }
+import random
 
 // A side's successes, failures and open requests.
 type Requests = (Int, Int, Int)
 
-fn judge_with(candidate: Requests, baseline: Requests) -> Judge {
-  var judge = Judge(0.01, 0.05)
+fn judge_with(
+  candidate: Requests,
+  baseline: Requests,
+  tolerance: F64 = 0.01,
+  probability: F64 = 0.05,
+) -> Judge {
+  var judge = Judge(tolerance, probability)
   for (side, (successes, failures, open)) in [
     (Side.candidate, candidate),
     (Side.baseline, baseline),
@@ -98,4 +104,65 @@ fn first_verdict(timeouts: Int) -> (Verdict, Int)? {
 test "a release whose failures are timeouts gets the right verdict" {
   expect first_verdict(40) == (:roll_back, 181)
   expect first_verdict(20) == (:promote, 95)
+}
+
+// Returns a side as it is once its open requests have ended, so many of them as failures.
+fn ended(side: Requests, late_failures: Int) -> Requests {
+  (successes, failures, open) = side
+  (successes + open - late_failures, failures + late_failures, 0)
+}
+
+// Each pair has the candidate and the baseline. The verdicts that are easiest to take back are
+// those at the tolerances just outside the range for the difference.
+fn expect_verdicts_to_stand(
+  now: (Requests, Requests),
+  later: (Requests, Requests),
+  probability: F64,
+) {
+  range = judge_with(now.0, now.1, 0.0, probability).evidence().difference
+  closest = [
+    (range.high.nextafter(2.0), Verdict.promote),
+    (range.low.nextafter(-2.0), Verdict.roll_back),
+  ]
+  for (tolerance, verdict) in closest {
+    if tolerance.abs() >= 1.0 { continue }  // A judge refuses these.
+    expect judge_with(now.0, now.1, tolerance, probability).verdict() == verdict
+    expect judge_with(later.0, later.1, tolerance, probability).verdict() == verdict
+  }
+}
+
+test "a verdict on a few requests stands, whichever way each open one ends" {
+  side = (each(0, 1, 2, 15, 300), each(0, 1, 2, 15, 300), each(1..=4))
+  other = (900, 100, 3)
+  probability = each(1e-9, 0.05, 0.999)
+  for late_failures in 0..=side.2 {
+    for other_late_failures in 0..=other.2 {
+      (first, second) = (ended(side, late_failures), ended(other, other_late_failures))
+      expect_verdicts_to_stand((side, other), (first, second), probability)
+      expect_verdicts_to_stand((other, side), (second, first), probability)
+    }
+  }
+}
+
+// Counts of every length are equally likely.
+fn random_count(edit rng: random.Rng) -> Int { rng.below(1 << rng.below(62)) }
+
+fn random_side(edit rng: random.Rng) -> Requests {
+  (random_count(edit rng), random_count(edit rng), random_count(edit rng))
+}
+
+// An ending that's nearly all one way is the likeliest to escape a range.
+fn random_ending(edit rng: random.Rng, side: Requests) -> Requests {
+  few = min(random_count(edit rng), side.2)
+  ended(side, if rng.chance(0.5) { few } else { side.2 - few })
+}
+
+test "any verdict stands once the open requests have ended" (seed: Int) {
+  var rng = random.new(seed)
+  for _ in 0..30 {
+    probability = 0.999.ldexp(-rng.below(if rng.chance(0.5) { 20 } else { 1074 }))
+    now = (random_side(edit rng), random_side(edit rng))
+    later = (random_ending(edit rng, now.0), random_ending(edit rng, now.1))
+    expect_verdicts_to_stand(now, later, probability)
+  }
 }
