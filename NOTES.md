@@ -1,22 +1,25 @@
 # Notes
 
 ## Open questions about the spec
-- **Whose job is it when failures arrive later than successes?** The spec has counts supplied "as
-  they arrive". If failures are timeouts, a bad candidate is then promoted before its first failure
-  is in. Here that counts as a rate that isn't steady, and it's the caller's job to hold outcomes
-  back, as README.md says. To help, the judge would have to be told how many requests are open.
+None.
 
 ## Rules that must always hold
 1. However often I ask, the chance that I'm ever given a false verdict is at most the probability
-   that I chose, provided that outcomes are independent and both true rates hold steady.
+   that I chose, provided that outcomes are independent and both true rates hold steady. If I
+   report my open requests, that's so however late failures or successes arrive.
 2. I'm told to promote exactly when the whole range for the difference is below my tolerance, and
    to roll back exactly when it's all above. Otherwise I'm told to wait.
-3. The same outcomes give me the same evidence, singly or in batches, and in any order.
-4. Each outcome that I record is counted once, on its own side. A batch that's refused changes
-   nothing.
+3. The same outcomes give me the same evidence, singly or in batches, and in any order. It
+   depends only on the settings, the totals and the latest figures for open requests.
+4. Each outcome that I record is counted once, on its own side. A batch or a figure that's refused
+   changes nothing.
 5. Huge counts and tiny probabilities never give me a crash, a NaN or a range that's too narrow,
    whether it's for a rate or for the difference.
-6. If the difference is clearly on one side of my tolerance, I get a verdict in the end.
+6. If the difference is clearly on one side of my tolerance, I get a verdict in the end, provided
+   that open requests become a small enough share of the whole.
+7. A verdict that I'm given while requests are open is the one that I'd get once just those requests
+   had ended and been recorded, whichever way each of them ends.
+8. If I report no open requests, I get the answers that my totals alone give.
 
 ## Other rules
 - A true difference that equals the tolerance makes either verdict false, and rule 1 covers that.

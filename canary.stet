@@ -163,28 +163,37 @@ pub fn Judge.set_open_requests(edit self, side: Side, open: Int) fails OpenError
   }
 }
 
-// Returns what the outcomes so far say about the true rates.
+// Returns what the outcomes so far say about the true rates, however the open requests end.
 pub fn Judge.evidence(self) -> Evidence {
   claim 0.0 <= result.candidate.low <= result.candidate.high <= 1.0
   claim 0.0 <= result.baseline.low <= result.baseline.high <= 1.0
   claim -1.0 <= result.difference.low <= result.difference.high <= 1.0
-  claim result.candidate == range_at_half(@error_probability, @candidate)
-  claim result.baseline == range_at_half(@error_probability, @baseline)
+  claim result.candidate == range_at_half(@error_probability, @candidate, @candidate_open)
+  claim result.baseline == range_at_half(@error_probability, @baseline, @baseline_open)
   claim just_spans(result.difference, result.candidate, result.baseline)
 
   // A verdict can be false only if one of the two ranges has missed, so each gets half of the error
   // probability. This is ln(2 / probability), in a form that can't overflow.
   log_threshold = 2.0.ln() - @error_probability.ln()
-  candidate = sequence.plausible_rates(@candidate.successes, @candidate.failures, log_threshold)
-  baseline = sequence.plausible_rates(@baseline.successes, @baseline.failures, log_threshold)
+  candidate = sequence.plausible_rates_while_open(
+    @candidate.successes, @candidate.failures, @candidate_open, log_threshold,
+  )
+  baseline = sequence.plausible_rates_while_open(
+    @baseline.successes, @baseline.failures, @baseline_open, log_threshold,
+  )
   Evidence { candidate, baseline, difference: difference_between(candidate, baseline) }
 }
 
 // The range that misses a side's true rate with at most half of this probability.
-spec fn range_at_half(probability: F64, seen: Counts) -> Range {
-  require is_countable(seen, 0)
+spec fn range_at_half(probability: F64, seen: Counts, open: Int) -> Range {
+  require is_countable(seen, open)
 
-  sequence.plausible_rates(seen.successes, seen.failures, 2.0.ln() - probability.ln())
+  sequence.plausible_rates_while_open(
+    seen.successes,
+    seen.failures,
+    open,
+    2.0.ln() - probability.ln(),
+  )
 }
 
 // Returns the verdict on the outcomes so far. Act on the first that isn't `wait`: the judge doesn't

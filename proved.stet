@@ -1,6 +1,7 @@
 // Laws about several calls of a judge. They call it as a user would.
 
 import ./canary { Counts, Judge, Range, Side }
+import ./stats/sequence
 
 // Two batches leave a judge just as their sum does, so by repeating this, any number do.
 pub fn splitting_a_batch_changes_nothing(judge: Judge, side: Side, a: Counts, b: Counts) -> Bool {
@@ -105,12 +106,18 @@ pub proof fn a_range_allows_for_every_ending(judge: Judge, side: Side, late_fail
   require started > 0, 0 <= late_failures <= judge.open_requests(side)
 
   claim range.low <= F64(seen.failures + late_failures) / F64(started) <= range.high
+
+  (fewest, most) = (seen.failures, seen.failures + judge.open_requests(side))
+  prove range.low <= F64(fewest) / F64(started) and F64(most) / F64(started) <= range.high
+  sequence.more_failures_are_a_larger_share(fewest, fewest + late_failures, started)
+  sequence.more_failures_are_a_larger_share(fewest + late_failures, most, started)
 }
 
 // Neither side is held to another standard than the other, and neither the tolerance nor the other
-// side's outcomes can move a rate's range.
+// side's requests can move a rate's range.
 pub proof fn both_sides_are_weighed_alike(a: Judge, b: Judge) {
   require identical(a.error_probability, b.error_probability), a.candidate == b.baseline
+  require a.candidate_open == b.baseline_open
 
   claim a.evidence().candidate == b.evidence().baseline
 }

@@ -29,6 +29,11 @@ pub fn plausible_rates(successes: Int, failures: Int, log_threshold: F64) -> Ran
   claim if failures == 0 { result.low == 0.0 }
   claim if successes == 0 { result.high == 1.0 }
 
+  // It holds that rate however it's rounded.
+  claim if 0 < successes + failures <= Int.max_value() {
+    result.low <= F64(failures) / F64(successes + failures) <= result.high
+  }
+
   // On the way from the observed rate to an end is a rate that's ruled out with room to spare.
   claim result.low == 0.0 or any rate: F64 {
     is_well_out(successes, failures, log_threshold, rate) and result.low <= rate <= share_failed
@@ -56,6 +61,12 @@ pub fn plausible_rates(successes: Int, failures: Int, log_threshold: F64) -> Ran
   low = find_end(mixture, log_threshold + evidence_margin, observed, 0.0)
   high = find_end(mixture, log_threshold + evidence_margin, observed, 1.0)
   range = with_rate_margin(low, high)
+  prove if successes + failures <= Int.max_value() {
+    range.low <= F64(failures) / F64(successes + failures) <= range.high
+  } by {
+    the_margin_covers_the_share(successes, failures, low, high)
+  }
+
   prove every rate: F64 {
     if 0.0 <= rate <= 1.0 and (low - rate).abs() <= 3e-15 { range.low >= rate - 2e-14 }
   }
@@ -65,6 +76,35 @@ pub fn plausible_rates(successes: Int, failures: Int, log_threshold: F64) -> Ran
   }
 
   range
+}
+
+// Returns the rates that are plausible however the open requests end. The requests that have ended
+// may be mostly the quick kind, but all that have started are a fair sample. With their number
+// fixed, each further failure moves both ends up, so the two extremes cover every other ending.
+pub fn plausible_rates_while_open(
+  successes: Int,
+  failures: Int,
+  open: Int,
+  log_threshold: F64,
+) -> Range {
+  require successes >= 0, failures >= 0, 0 <= open <= Int.max_value() - successes - failures
+
+  spec started = successes + failures + open
+
+  claim 0.0 <= result.low <= result.high <= 1.0
+  claim if started > 0 {
+    result.low <= F64(failures) / F64(started)
+      and F64(failures + open) / F64(started) <= result.high
+  }
+
+  claim result.low == plausible_rates(successes + open, failures, log_threshold).low
+  claim result.high == plausible_rates(successes, failures + open, log_threshold).high
+
+  at_best = plausible_rates(successes + open, failures, log_threshold)
+  if open == 0 { return at_best }
+  at_worst = plausible_rates(successes, failures + open, log_threshold)
+  proof more_failures_are_a_larger_share(failures, failures + open, started)
+  Range { low: at_best.low, high: at_worst.high }
 }
 
 fn observed_rate(successes: Int, failures: Int) -> F64 {
@@ -81,6 +121,7 @@ fn with_rate_margin(low: F64, high: F64) -> Range {
   proved require 0.0 <= low <= high <= 1.0
 
   claim 0.0 <= result.low <= low and high <= result.high <= 1.0
+  claim result.low <= low * (1.0 - 1e-14) and result.high >= min(high * (1.0 + 1e-14), 1.0)
   claim result.low >= low - 1.2e-14 and result.high <= high + 1.2e-14
 
   Range { low: low * (1.0 - rate_margin), high: min(high * (1.0 + rate_margin), 1.0) }
@@ -150,4 +191,26 @@ proof fn bisecting_halves_the_gap(a: F64, b: F64, gap: F64) {
 
   claim (middle - a).abs() <= gap / 2.0 + 2e-15 and (b - middle).abs() <= gap / 2.0 + 2e-15
   claim a < middle < b or b < middle < a or (b - a).abs() <= 3e-15
+}
+
+proof fn the_margin_covers_the_share(successes: Int, failures: Int, low: F64, high: F64) {
+  require successes >= 0, failures >= 0, 0 < successes + failures <= Int.max_value()
+  require 0.0 <= low <= F64(failures) / (F64(successes) + F64(failures)) <= high <= 1.0
+
+  spec observed = F64(failures) / (F64(successes) + F64(failures))
+  spec share = F64(failures) / F64(successes + failures)
+
+  claim low * (1.0 - 1e-14) <= share <= min(high * (1.0 + 1e-14), 1.0)
+
+  prove share <= 1.0
+  prove observed * (1.0 - 1e-14) <= share
+  prove share <= observed * (1.0 + 1e-14)
+  prove low * (1.0 - 1e-14) <= observed * (1.0 - 1e-14)
+  prove observed * (1.0 + 1e-14) <= high * (1.0 + 1e-14)
+}
+
+pub proof fn more_failures_are_a_larger_share(fewer: Int, more: Int, total: Int) {
+  require 0 <= fewer <= more <= total <= Int.max_value(), total > 0
+
+  claim F64(fewer) / F64(total) <= F64(more) / F64(total)
 }

@@ -188,7 +188,8 @@ fn first_verdict_with_timeouts(seconds_to_hold_successes: Int) -> Verdict {
   :wait
 }
 
-// README.md warns of this. The judge can't tell those first seconds from a flawless release.
+// README.md warns of this. A judge that isn't told of the open requests can't tell those first
+// seconds from a flawless release.
 test "slow failures bring a false verdict, unless the successes are held back as long" {
   expect first_verdict_with_timeouts(0) == :promote
   expect first_verdict_with_timeouts(timeout_seconds) == :roll_back
