@@ -90,6 +90,10 @@ pub proof fn no_verdict_before_any_outcome(judge: Judge) {
   require judge.candidate == Counts {}, judge.baseline == Counts {}
 
   claim judge.verdict() == :wait
+
+  // Without these, the proof takes a long search.
+  prove judge.evidence().candidate.low == 0.0 and judge.evidence().candidate.high == 1.0
+  prove judge.evidence().baseline.low == 0.0 and judge.evidence().baseline.high == 1.0
 }
 
 // Whichever way the open requests end, a side's range already holds the share of all its requests

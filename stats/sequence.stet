@@ -13,6 +13,10 @@ pub fn Range.has(self, number: F64) -> Bool { @low <= number <= @high }
 const evidence_margin = 1e-10
 const rate_margin = 1e-14
 
+// One more failure moves an end by about 1 / failures of itself. From this many on, that's no more
+// than `rate_margin`, so rounding might move the end the other way.
+const blurred_from = 100_000_000_000_000
+
 // This many leave an end within 2^-64 of where it belongs, and on the wide side.
 const bisections = 64
 
@@ -90,21 +94,32 @@ pub fn plausible_rates_while_open(
   require successes >= 0, failures >= 0, 0 <= open <= Int.max_value() - successes - failures
 
   spec started = successes + failures + open
+  spec lowest = plausible_rates(successes + open, failures, log_threshold).low
+  spec highest = plausible_rates(successes, failures + open, log_threshold).high
 
   claim 0.0 <= result.low <= result.high <= 1.0
+  claim if failures == 0 { result.low == 0.0 }
+  claim if successes == 0 { result.high == 1.0 }
   claim if started > 0 {
     result.low <= F64(failures) / F64(started)
       and F64(failures + open) / F64(started) <= result.high
   }
 
-  claim result.low == plausible_rates(successes + open, failures, log_threshold).low
-  claim result.high == plausible_rates(successes, failures + open, log_threshold).high
+  claim lowest - 1.2e-14 <= result.low <= lowest and highest <= result.high <= highest + 1.2e-14
+  claim if open == 0 or failures < 100_000_000_000_000 { result.low == lowest }
+  claim if open == 0 or failures + open < 100_000_000_000_000 { result.high == highest }
 
   at_best = plausible_rates(successes + open, failures, log_threshold)
   if open == 0 { return at_best }
   at_worst = plausible_rates(successes, failures + open, log_threshold)
   proof more_failures_are_a_larger_share(failures, failures + open, started)
-  Range { low: at_best.low, high: at_worst.high }
+
+  // Without this, some other ending could be rounded to just outside, and take a verdict back.
+  wider = with_rate_margin(at_best.low, at_worst.high)
+  Range {
+    low: if failures < blurred_from { at_best.low } else { wider.low },
+    high: if failures + open < blurred_from { at_worst.high } else { wider.high },
+  }
 }
 
 fn observed_rate(successes: Int, failures: Int) -> F64 {

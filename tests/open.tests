@@ -166,3 +166,29 @@ test "any verdict stands once the open requests have ended" (seed: Int) {
     expect_verdicts_to_stand(now, later, probability)
   }
 }
+
+// The other side's range is so narrow that it hides none of this one's rounding.
+fn expect_no_rounding_to_show(side: Requests, late_failures: Int) {
+  known = (2.pow(62), 0, 0)
+  expect_verdicts_to_stand((side, known), (ended(side, late_failures), known), 0.05)
+  expect_verdicts_to_stand((known, side), (known, ended(side, late_failures)), 0.05)
+}
+
+// With one more failure, the first of these has its low end rounded down. With one fewer, the
+// second has its high end rounded up.
+test "a verdict stands when one outcome moves an end less than rounding does" {
+  (successes, failures) = each((17, 18), (28, 9))
+  expect_no_rounding_to_show((successes * 10.pow(15), failures * 10.pow(15), 2), 1)
+}
+
+test "a verdict stands with a few requests open among very many" (seed: Int) {
+  var rng = random.new(seed)
+  for _ in 0..50 {
+    bits = 45 + rng.below(17)
+    open = 1 + rng.below(1 << max(bits - 52, 1))
+    expect_no_rounding_to_show(
+      (rng.below(1 << bits), rng.below(1 << bits), open),
+      rng.below(open + 1),
+    )
+  }
+}
