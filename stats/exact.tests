@@ -44,6 +44,17 @@ pub fn ExactRange.expect_just_inside(self, low: F64, high: F64) {
   expect not @ends_at_or_below(high - slack)
 }
 
+// A side's range starts where it would if all its open requests were successes, and ends where it
+// would if all were failures. The slack has room for the further margin at huge counts.
+pub fn expect_just_around(all_succeed: ExactRange, all_fail: ExactRange, low: F64, high: F64) {
+  expect all_succeed.starts_at_or_above(low)
+  expect all_fail.ends_at_or_below(high)
+
+  slack = 1e-10 * (high - low) + 3e-14 * high + 1e-19
+  expect not all_succeed.starts_at_or_above(low + slack)
+  expect not all_fail.ends_at_or_below(high - slack)
+}
+
 // Jeffreys' prior gives the outcomes a chance of (2s)! (2f)! / (s! f! n! 4^n).
 fn range_for(successes: Int, failures: Int, log_threshold: Integer) -> ExactRange {
   (s, f) = (Integer.from_int(successes), Integer.from_int(failures))

@@ -3,7 +3,7 @@
 import canary { Counts, Evidence, Judge, Side }
 import math
 import random
-import /stats/exact { ExactRange }
+import /stats/exact { ExactRange, expect_just_around }
 
 // These run from the smallest that a judge accepts to the largest.
 const probabilities = [5e-324, 1e-310, 1e-100, 1e-18, 1e-9, 1e-4, 0.01, 0.05, 0.5, 1.0 - 1e-16]
@@ -63,6 +63,29 @@ test "the ranges are right for the chosen error probability, however small or la
 test "the ranges are right for any judge" (seed: Int) {
   var rng = random.new(seed)
   for _ in 0..10 { expect_right_ranges(random_judge(edit rng)) }
+}
+
+test "the ranges are right for any judge with open requests" (seed: Int) {
+  var rng = random.new(seed)
+  for _ in 0..10 {
+    var judge = random_judge(edit rng)
+    for side in Side.all {
+      room = Int.max_value() - judge.totals(side).successes - judge.totals(side).failures
+      judge.set_open_requests(side, min(rng.below(1 << rng.below(63)), room))
+    }
+
+    evidence = judge.evidence()
+    for (side, range) in [
+      (Side.candidate, evidence.candidate),
+      (Side.baseline, evidence.baseline),
+    ] {
+      Counts { successes, failures } = judge.totals(side)
+      open = judge.open_requests(side)
+      all_succeed = ExactRange.of_side(successes + open, failures, judge.error_probability)
+      all_fail = ExactRange.of_side(successes, failures + open, judge.error_probability)
+      expect_just_around(all_succeed, all_fail, range.low, range.high)
+    }
+  }
 }
 
 // Each row has an error probability, each side's successes and failures, and the two ends of the
