@@ -56,6 +56,19 @@ pub fn a_figure_may_come_first_or_last(judge: Judge, side: Side, batch: Counts, 
   first == last and first.evidence() == last.evidence()
 }
 
+// The settings, the totals and the latest figures are all that a user has to save.
+pub fn a_judge_can_be_resumed(judge: Judge) -> Bool {
+  claim never panics
+  claim succeeds and result
+
+  var resumed = Judge(judge.tolerance, judge.error_probability)
+  resumed.record(:candidate, judge.totals(:candidate))
+  resumed.record(:baseline, judge.totals(:baseline))
+  resumed.set_open_requests(:candidate, judge.open_requests(:candidate))
+  resumed.set_open_requests(:baseline, judge.open_requests(:baseline))
+  resumed == judge and resumed.evidence() == judge.evidence()
+}
+
 spec fn has_room(judge: Judge, side: Side, a: Counts, b: Counts) -> Bool {
   seen = judge.totals(side)
   a.successes >= 0
