@@ -37,7 +37,7 @@ pub fn order_changes_nothing(judge: Judge, a: (Side, Counts), b: (Side, Counts))
   forward == backward and forward.evidence() == backward.evidence()
 }
 
-// If there's room for them in both orders, a batch and a figure give the same judge in both.
+// A batch that fits beside both the old figure and the new gives the same judge in either order.
 pub fn a_figure_may_come_first_or_last(judge: Judge, side: Side, batch: Counts, open: Int) -> Bool {
   spec seen = judge.totals(side)
   spec ended = seen.successes + seen.failures + batch.successes + batch.failures
