@@ -87,8 +87,8 @@ Proved, for every input:
   threshold `2 / error_probability`. Nothing else affects them, and a judge that's resumed from the
   settings, totals and figures gives the same evidence.
 - A side's range starts where it would if its open requests were successes, and ends where it would
-  if they were failures. That's exact with none open, or under 10^14 failures. Otherwise it's at
-  most 1.2e-14 wider at each end.
+  if they were failures. That's exact with none open, or while failures and open requests together
+  are under 10^14. Otherwise it's at most 1.2e-14 wider at each end.
 - Whichever way the open requests end, a side's range already holds the share of its requests that
   will then have failed.
 - A candidate that has never failed isn't rolled back, unless the tolerance is negative. One that

@@ -43,6 +43,7 @@ CountError is Shown {
   }
 }
 
+// These aren't cases of CountError, since a new case would break programs that match on it.
 pub type OpenError = negative_figure | too_many_requests
 
 OpenError is Shown {
