@@ -1,14 +1,7 @@
 # Notes
 
 ## Open questions about the spec
-- **May a range be a hair wider than the two extreme endings, at 10^14 failures or more?** Here it
-  is, to keep rule 7. At such counts rounding can put another ending's range just outside theirs.
-  So while requests are open, an end that counts that many failures is moved out by 1e-14 of itself.
-  The alternative is to match the extremes to the last bit, and let a verdict within about 1e-15 of
-  the tolerance go back to wait.
-- **Does "work unchanged" cover a pattern that lists every field of `Judge`?** Here it doesn't. The
-  figures have to be kept in the judge, and Stet refuses such a pattern once there's any new field,
-  until it ends in `..`. Calls, field reads, `==` and patterns on the other types are unaffected.
+None.
 
 ## Rules that must always hold
 1. However often I ask, the chance that I'm ever given a false verdict is at most the probability
