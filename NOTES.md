@@ -20,6 +20,20 @@ None.
 7. A verdict that I'm given while requests are open is the one that I'd get once just those requests
    had ended and been recorded, whichever way each of them ends.
 8. If I report no open requests, I get the answers that my totals alone give.
+9. However often I ask, the chance that a panel ever gives any false verdict or standing is at most
+   my one probability, on rule 1's conditions for each metric. That's so even when metrics count
+   the same requests. Met is false unless the candidate's true rate is strictly under the limit,
+   and broken unless it's strictly over. Rounding never decides a limit.
+10. A release is promoted exactly when every limit is met, and rolled back exactly when any is
+    broken, in whatever order I list metrics or entries.
+11. Rules 3 to 8 hold for a panel too, with each limit in place of the tolerance. A report that's
+    refused changes nothing, even if some of its entries were good.
+12. A panel of one metric, with ratio 1 and no ceiling, gives exactly a judge's evidence and verdict.
 
 ## Other rules
 - A true difference that equals the tolerance makes either verdict false, and rule 1 covers that.
+- The first metric at fault is the first in the list that I passed, whether of metrics or of
+  entries. A repeat is at fault where it comes the second time.
+- If a metric and the error probability are both bad, the refusal names the metric.
+- A limit that no rate could meet, such as a ratio of 0.5 with a tolerance of -0.6, is accepted. It
+  can be broken before any outcome.
