@@ -7,6 +7,8 @@ must not panic
 
 import ./stats/sequence
 
+part panel
+
 pub type Side = candidate | baseline
 
 // Outcomes that were seen on one side. A single failure is `Counts { failures: 1 }`.
