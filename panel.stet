@@ -34,25 +34,91 @@ PanelError is Shown {
   }
 }
 
+// One line of a report. The batch holds new outcomes, and `open` replaces the last figure for open
+// requests. It has no default, since a figure that was cleared by mistake would void the bound.
+pub data Entry { metric: Text, side: Side, batch: Counts, open: Int }
+
+// Says why a report was refused, and names the metric of the first entry at fault.
+pub data ReportError { reason: ReportFault, metric: Text }
+
+pub type ReportFault =
+  | unknown_metric
+  | repeated_entry
+  | negative_count
+  | negative_figure
+  | too_many_requests
+
+ReportError is Shown {
+  fn text(self) -> Text {
+    why: Text = match @reason {
+      :unknown_metric => "the panel has no metric of that name"
+      :repeated_entry => "a report can't give the same side twice"
+      :negative_count => "{CountError.negative_count}"
+      :negative_figure => "{OpenError.negative_figure}"
+      :too_many_requests => "{OpenError.too_many_requests}"
+    }
+
+    "metric \"{@metric}\": {why}"
+  }
+}
+
+// What has been reported for one side of one metric.
+type Tally { totals: Counts = Counts {}, open: Int = 0 }
+  claim is_countable(@totals, @open)
+
+Tally is Equal
+
 // As with a judge, the settings can't be changed.
-pub type Panel { pub readonly metrics: List<Metric>, pub readonly error_probability: F64 }
+pub type Panel {
+  pub readonly metrics: List<Metric>,
+  pub readonly error_probability: F64,
+  tallies: Map<(Text, Side), Tally>,
+}
+
+pub Panel is Equal
 
 // The error probability bounds the chance that this panel ever gives a false verdict or standing,
 // on any of its metrics.
 pub fn Panel.new(take metrics: List<Metric>, error_probability: F64) -> Panel fails PanelError {
   if metrics.is_empty() { fail PanelError { reason: :no_metrics } }
 
-  var names = Set<Text>()
+  var tallies = Map<(Text, Side), Tally>()
   for metric in metrics {
-    if not names.add(metric.name) {
+    if tallies.has((metric.name, :candidate)) {
       fail PanelError { reason: :repeated_name, metric: metric.name }
     }
 
     if metric.fault() is some(reason) { fail PanelError { reason, metric: metric.name } }
+    tallies[(metric.name, :candidate)] = Tally {}
+    tallies[(metric.name, :baseline)] = Tally {}
   }
 
   if not (0.0 < error_probability < 1.0) { fail PanelError { reason: :bad_error_probability } }
-  Panel { metrics, error_probability }
+  Panel { metrics, error_probability, tallies }
+}
+
+// Returns all that has been reported for one side of a metric, or none if there's no such metric.
+pub fn Panel.totals(self, metric: Text, side: Side) -> Counts? {
+  @tallies.get((metric, side))?.totals
+}
+
+// Returns the latest figure for one side of a metric, or none if there's no such metric.
+pub fn Panel.open_requests(self, metric: Text, side: Side) -> Int? {
+  @tallies.get((metric, side))?.open
+}
+
+// Takes in entries from one moment: all of them, or none if it fails. A side that's left out keeps
+// its totals and its figure.
+pub fn Panel.report(edit self, entries: [Entry]) fails ReportError {
+  var updates = Map<(Text, Side), Tally>()
+  for entry in entries {
+    key = (entry.metric, entry.side)
+    tally = @tallies.get(key) else fail entry.refusal(:unknown_metric)
+    if updates.has(key) { fail entry.refusal(:repeated_entry) }
+    updates[key] = tally.after(entry)
+  }
+
+  for key, tally in updates { @tallies[key] = tally }
 }
 
 fn Metric.fault(self) -> PanelFault? {
@@ -61,4 +127,18 @@ fn Metric.fault(self) -> PanelFault? {
   if not (0.0 < @ratio <= F64.max_value()) { return :bad_ratio }
   if @ceiling is some(ceiling) and not (0.0 < ceiling < 1.0) { return :bad_ceiling }
   none
+}
+
+// Only the new figure needs room, since the batch may hold requests that the old one counted.
+fn Tally.after(self, entry: Entry) -> Tally fails ReportError {
+  Entry { batch, open, .. } = entry
+  if batch.successes < 0 or batch.failures < 0 { fail entry.refusal(:negative_count) }
+  if open < 0 { fail entry.refusal(:negative_figure) }
+  if open > @totals.room() { fail entry.refusal(:too_many_requests) }
+  totals = @totals.plus(batch, open) catch _ { fail entry.refusal(:too_many_requests) }
+  Tally { totals, open }
+}
+
+fn Entry.refusal(self, reason: ReportFault) -> ReportError {
+  ReportError { reason, metric: @metric }
 }

@@ -1,6 +1,8 @@
 // Worked examples of a panel's settings, reports and verdicts.
 
-import canary { Metric, Panel, PanelError, PanelFault }
+import canary {
+  Counts, Entry, Metric, Panel, PanelError, PanelFault, ReportError, ReportFault, Side,
+}
 
 const errors = Metric { name: "errors", tolerance: 0.01, ceiling: 0.05 }
 const slow = Metric { name: "slow", tolerance: 0.02 }
@@ -87,4 +89,90 @@ test "refused settings say what's allowed, and where" {
   expect "{error}".starts_with(`metric "slow": `) and "{error}".contains(words)
   expect "{PanelError { reason: :no_metrics }}" == "a panel needs at least one metric"
   expect "{PanelError { reason: :bad_error_probability }}".starts_with("the error probability")
+}
+
+fn entry(metric: Str, side: Side, successes: Int, failures: Int, open: Int) -> Entry {
+  Entry { metric, side, batch: Counts { successes, failures }, open }
+}
+
+test "a report adds its batches and replaces its figures, and leaves the rest alone" {
+  var panel = usual_panel()
+  panel.report([entry("slow", :candidate, 90, 3, 40), entry("slow", :baseline, 7, 0, 5)])
+  panel.report([entry("errors", :baseline, 1, 2, 3), entry("slow", :candidate, 0, 1, 12)])
+  (name, side, successes, failures, open) = each(
+    ("slow", Side.candidate, 90, 4, 12),
+    ("slow", Side.baseline, 7, 0, 5),
+    ("errors", Side.baseline, 1, 2, 3),
+    ("errors", Side.candidate, 0, 0, 0),
+  )
+  expect panel.totals(name, side) == Counts { successes, failures }
+  expect panel.open_requests(name, side) == open
+}
+
+test "an unknown metric has no totals and no figure" {
+  expect usual_panel().totals("Errors", :candidate) is none
+  expect usual_panel().open_requests("", :baseline) is none
+}
+
+test "an empty report is accepted" {
+  var panel = usual_panel()
+  panel.report([])
+  expect panel == usual_panel()
+}
+
+fn refusal_of(edit panel: Panel, report: [Entry]) -> ReportError? {
+  panel.report(report) catch error { return error }
+  none
+}
+
+test "a report with a bad entry is refused whole, and names the first metric at fault" {
+  most = Int.max_value()
+  (bad, reason) = each(
+    (entry("Errors", :baseline, 1, 0, 0), ReportFault.unknown_metric),
+    (entry("errors", :candidate, 0, 0, 0), ReportFault.repeated_entry),
+    (entry("slow", :candidate, 0, 0, -1), ReportFault.negative_figure),
+    (entry("slow", :candidate, 9, -1, 0), ReportFault.negative_count),
+    (entry("slow", :baseline, Int.min_value(), 9, 0), ReportFault.negative_count),
+    (entry("slow", :baseline, most, 1, 0), ReportFault.too_many_requests),
+    (entry("slow", :baseline, most, most, most), ReportFault.too_many_requests),
+  )
+  report = [
+    entry("errors", :candidate, 5, 1, 2),
+    bad,
+    entry(each("errors", "crashes"), :baseline, -1, 0, 0),
+  ]
+  var panel = usual_panel()
+  expect refusal_of(edit panel, report[..each(2, 3)]) == ReportError { reason, metric: bad.metric }
+  expect panel == usual_panel()
+}
+
+test "the new totals and the new figure have to fit in an Int together" {
+  most = Int.max_value()
+  var panel = usual_panel()
+  panel.report([entry("errors", :candidate, 10, 0, most - 10)])
+
+  before = copy panel
+  (successes, failures, open) = each((1, 0, most - 10), (0, 1, most - 10), (0, 0, most - 9))
+  expect panel.report([entry("errors", :candidate, successes, failures, open)]) fails ReportError {
+    reason: :too_many_requests,
+    metric: "errors",
+  }
+
+  expect panel == before
+
+  panel.report([entry("errors", :candidate, 1, 0, most - 11)])
+  expect panel.totals("errors", :candidate) == Counts { successes: 11 }
+  expect panel.open_requests("errors", :candidate) == most - 11
+}
+
+test "a refused report says what's wrong, and where" {
+  (reason, words) = each(
+    (ReportFault.unknown_metric, "no metric of that name"),
+    (ReportFault.repeated_entry, "twice"),
+    (ReportFault.negative_count, "outcomes can't be negative"),
+    (ReportFault.negative_figure, "open requests can't be negative"),
+    (ReportFault.too_many_requests, "9223372036854775807"),
+  )
+  error = ReportError { reason, metric: "slow" }
+  expect "{error}".starts_with(`metric "slow": `) and "{error}".contains(words)
 }
