@@ -62,6 +62,17 @@ ReportError is Shown {
   }
 }
 
+pub type Standing = met | broken | undecided
+
+// What a panel makes of one metric. `ceiling` is none if the metric has no ceiling.
+pub data Finding {
+  name: Text,
+  verdict: Verdict,
+  evidence: Evidence,
+  comparison: Standing,
+  ceiling: Standing?,
+}
+
 // What has been reported for one side of one metric.
 type Tally { totals: Counts = Counts {}, open: Int = 0 }
   claim is_countable(@totals, @open)
@@ -121,12 +132,81 @@ pub fn Panel.report(edit self, entries: [Entry]) fails ReportError {
   for key, tally in updates { @tallies[key] = tally }
 }
 
+// Explains the verdict, with a finding for each metric in the order of the settings.
+pub fn Panel.findings(self) -> List<Finding> {
+  @metrics.map(metric => metric.finding(@evidence_on(metric)))
+}
+
+// Returns the verdict on the whole release. As with a judge, act on the first that isn't `wait`.
+pub fn Panel.verdict(self) -> Verdict {
+  findings = @findings()
+  if findings.any(finding => finding.verdict == :roll_back) { return :roll_back }
+  if findings.all(finding => finding.verdict == :promote) { return :promote }
+  :wait
+}
+
+fn Panel.evidence_on(self, metric: Metric) -> Evidence {
+  log_threshold = shared_log_threshold(@error_probability, @metrics.size)
+  candidate = @tallies[(metric.name, :candidate)].plausible_rates(log_threshold)
+  baseline = @tallies[(metric.name, :baseline)].plausible_rates(log_threshold)
+  Evidence { candidate, baseline, difference: difference_between(candidate, baseline) }
+}
+
+// Returns a judge's threshold at an equal share of the probability. A standing can be false only if
+// a range has missed, and their chances add up to the whole even if metrics count the same
+// requests.
+fn shared_log_threshold(probability: F64, metric_count: Size) -> F64 {
+  share = probability / F64(metric_count)
+  if share >= F64.smallest_normal() or share * F64(metric_count) == probability {
+    return 2.0.ln() - share.ln()
+  }
+
+  // This share is so tiny that it lost digits, and may have been rounded well up, or down to 0.
+  2.0.ln() - probability.ln() + F64(metric_count).ln()
+}
+
+fn Metric.finding(self, evidence: Evidence) -> Finding {
+  comparison = @comparison(evidence)
+  ceiling = @ceiling.map(limit => standing_of(evidence.candidate, limit, limit))
+  verdict: Verdict = match (comparison, ceiling) {
+    (:broken, _) | (_, some(:broken)) => :roll_back
+    (:met, some(:met) | none) => :promote
+    else => :wait
+  }
+
+  Finding { name: @name, verdict, evidence, comparison, ceiling }
+}
+
+fn Metric.comparison(self, evidence: Evidence) -> Standing {
+  // A judge leaves a little more room for rounding, and this has to agree with it to the last bit.
+  if @ratio == 1.0 {
+    return standing_of(evidence.difference, @tolerance, @tolerance)
+  }
+
+  // `mul_add` rounds just once, so a float that's strictly beyond its result is beyond the exact
+  // limit too. That isn't so of a product and then a sum.
+  lowest = @ratio.mul_add(evidence.baseline.low, @tolerance)
+  highest = @ratio.mul_add(evidence.baseline.high, @tolerance)
+  standing_of(evidence.candidate, lowest, highest)
+}
+
+// Says where a range stands against a limit that's somewhere from `lowest` to `highest`.
+fn standing_of(range: Range, lowest: F64, highest: F64) -> Standing {
+  if range.high < lowest { return :met }
+  if range.low > highest { return :broken }
+  :undecided
+}
+
 fn Metric.fault(self) -> PanelFault? {
   if @name.is_empty() { return :empty_name }
   if not (-1.0 < @tolerance < 1.0) { return :bad_tolerance }
   if not (0.0 < @ratio <= F64.max_value()) { return :bad_ratio }
   if @ceiling is some(ceiling) and not (0.0 < ceiling < 1.0) { return :bad_ceiling }
   none
+}
+
+fn Tally.plausible_rates(self, log_threshold: F64) -> Range {
+  sequence.plausible_rates_while_open(@totals.successes, @totals.failures, @open, log_threshold)
 }
 
 // Only the new figure needs room, since the batch may hold requests that the old one counted.

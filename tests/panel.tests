@@ -1,7 +1,8 @@
 // Worked examples of a panel's settings, reports and verdicts.
 
 import canary {
-  Counts, Entry, Metric, Panel, PanelError, PanelFault, ReportError, ReportFault, Side,
+  Counts, Entry, Judge, Metric, Panel, PanelError, PanelFault, Range, ReportError, ReportFault,
+  Side, Standing, Verdict,
 }
 
 const errors = Metric { name: "errors", tolerance: 0.01, ceiling: 0.05 }
@@ -175,4 +176,129 @@ test "a refused report says what's wrong, and where" {
   )
   error = ReportError { reason, metric: "slow" }
   expect "{error}".starts_with(`metric "slow": `) and "{error}".contains(words)
+}
+
+fn on_both_sides(metric: Str, successes: Int, failures: Int) -> List<Entry> {
+  Side.all.map(side => entry(metric, side, successes, failures, 0))
+}
+
+fn rounded(range: Range) -> Text { "{range.low.to_fixed(6)} to {range.high.to_fixed(6)}" }
+
+fn expect_both_ranges(panel: Panel, index: Int, wanted: Str) {
+  evidence = panel.findings()[index].evidence
+  expect rounded(evidence.candidate) == wanted and rounded(evidence.baseline) == wanted
+}
+
+fn standings(panel: Panel) -> List<(Text, Verdict, Standing, Standing?)> {
+  panel.findings().map(found => (found.name, found.verdict, found.comparison, found.ceiling))
+}
+
+test "a release is promoted only once every metric is" {
+  var panel = usual_panel()
+  panel.report(on_both_sides("errors", 49_000, 1000) + on_both_sides("slow", 47_500, 2500))
+  expect panel.findings().map(found => found.verdict) == [:promote, :promote, :wait]
+  expect_both_ranges(panel, 0, "0.017273 to 0.022993")
+  expect_both_ranges(panel, 1, "0.045674 to 0.054576")
+  expect panel.verdict() == :wait
+
+  panel.report(on_both_sides("crashes", 49_950, 50))
+  expect panel.verdict() == :wait
+  expect_both_ranges(panel, 2, "0.000485 to 0.001791")
+
+  panel.report(on_both_sides("crashes", 149_850, 150))
+  expect panel.verdict() == :promote
+  expect_both_ranges(panel, 2, "0.000703 to 0.001371")
+}
+
+fn resumed(panel: Panel) -> Panel {
+  var next = Panel(panel.metrics, panel.error_probability)
+  next.report(panel.metrics.flat_map(metric => Side.all.map(side => Entry {
+    metric: metric.name,
+    side,
+    batch: panel.totals(metric.name, side) else panic("it's the panel's metric"),
+    open: panel.open_requests(metric.name, side) else panic("it's the panel's metric"),
+  })))
+
+  next
+}
+
+test "one metric's open requests hold up a release, and a resumed panel agrees" {
+  var panel = usual_panel()
+  panel.report(on_both_sides("errors", 49_000, 1000) + on_both_sides("slow", 47_500, 2500))
+  panel.report(on_both_sides("crashes", 199_800, 200))
+
+  panel.report([entry("crashes", :candidate, 0, 0, 100)])
+  expect panel.verdict() == :wait
+  expect rounded(panel.findings()[2].evidence.candidate) == "0.000702 to 0.001945"
+
+  panel.report([entry("errors", :candidate, 1, 0, 0)])
+  expect panel.verdict() == :wait and panel.open_requests("crashes", :candidate) == 100
+  expect resumed(panel).findings() == panel.findings()
+
+  panel.report([entry("crashes", :candidate, 100, 0, 0)])
+  expect panel.verdict() == :promote
+  expect resumed(panel).findings() == panel.findings()
+}
+
+test "one broken limit rolls a release back while the others are undecided" {
+  var panel = usual_panel()
+  panel.report([
+    entry("crashes", :candidate, 19_900, 100, 0),
+    entry("crashes", :baseline, 199_980, 20, 0),
+  ])
+  expect panel.verdict() == :roll_back
+  expect standings(panel) == [
+    ("errors", :wait, :undecided, some(:undecided)),
+    ("slow", :wait, :undecided, none),
+    ("crashes", :roll_back, :broken, none),
+  ]
+  expect rounded(panel.findings()[2].evidence.candidate) == "0.003090 to 0.007566"
+  expect rounded(panel.findings()[2].evidence.baseline) == "0.000028 to 0.000245"
+}
+
+test "a ceiling keeps an outage from promoting a candidate" {
+  var panel = Panel([errors], 0.05)
+  panel.report([entry("errors", :baseline, 0, 800, 0)])
+  expect panel.verdict() == :wait
+  expect standings(panel) == [("errors", :wait, :met, some(:undecided))]
+
+  panel.report([entry("errors", :candidate, 70, 30, 0)])
+  expect panel.verdict() == :roll_back
+  expect standings(panel) == [("errors", :roll_back, :met, some(:broken))]
+  expect rounded(panel.findings()[0].evidence.candidate) == "0.158815 to 0.473113"
+}
+
+test "a metric needs more outcomes among others than it does alone" {
+  var judge = Judge(0.01, 0.05), alone = Panel([Metric { ..errors, ceiling: none }], 0.05)
+  for side in Side.all {
+    judge.record(side, Counts { successes: 14_210, failures: 290 })
+  }
+
+  alone.report(on_both_sides("errors", 14_210, 290))
+  expect alone.verdict() == :promote and judge.verdict() == :promote
+  expect alone.findings()[0].evidence == judge.evidence()
+  expect rounded(judge.evidence().difference) == "-0.009715 to 0.009715"
+
+  var panel = usual_panel()
+  panel.report(on_both_sides("errors", 14_210, 290))
+  expect standings(panel)[0] == ("errors", :wait, :undecided, some(:met))
+  expect rounded(panel.findings()[0].evidence.difference) == "-0.010311 to 0.010311"
+}
+
+test "the smallest error probability can still be shared" {
+  var panel = usual_panel(5e-324)
+  panel.report(on_both_sides("errors", 49_000, 1000))
+  expect panel.verdict() == :wait
+  expect_both_ranges(panel, 0, "0.004335 to 0.054447")
+}
+
+test "a ratio needs a positive tolerance to pass against a baseline that has never failed" {
+  (tolerance, verdict) = each((0.0001, Verdict.promote), (0.0, Verdict.wait))
+  var panel = Panel([Metric { ..crashes, tolerance }], 0.05)
+  panel.report(on_both_sides("crashes", 200_000, 0))
+  expect panel.verdict() == verdict
+}
+
+test "a limit that no rate could meet is broken before any outcome" {
+  expect Panel([Metric { ..slow, ratio: 0.5, tolerance: -0.6 }], 0.05).verdict() == :roll_back
 }
