@@ -25,6 +25,17 @@ pub fn ExactRange.of_side(successes: Int, failures: Int, error_probability: F64)
   range_for(successes, failures, ln(digits, shift + 1).neg())
 }
 
+// Returns the range for one side of a metric, in a panel that has so many.
+pub fn ExactRange.in_panel(
+  successes: Int,
+  failures: Int,
+  error_probability: F64,
+  metric_count: Int,
+) -> ExactRange {
+  (digits, shift) = as_fraction(error_probability)
+  range_for(successes, failures, ln(Integer.from_int(2 * metric_count)).sub(ln(digits, shift)))
+}
+
 pub fn ExactRange.starts_at_or_above(self, rate: F64) -> Bool {
   rate <= 0.0 or (@compare_with_observed(rate) < 0 and @rules_out(rate))
 }
@@ -53,6 +64,18 @@ pub fn expect_just_around(all_succeed: ExactRange, all_fail: ExactRange, low: F6
   slack = 1e-10 * (high - low) + 3e-14 * high + 1e-19
   expect not all_succeed.starts_at_or_above(low + slack)
   expect not all_fail.ends_at_or_below(high - slack)
+}
+
+// Returns the sign of rate - (ratio * baseline + tolerance), with no rounding at all.
+pub fn compare_with_limit(rate: F64, ratio: F64, baseline: F64, tolerance: F64) -> Int {
+  excess = in_units(rate).sub(in_units(tolerance))
+  excess.mul(in_units(1.0)).compare(in_units(ratio).mul(in_units(baseline)))
+}
+
+// Every float is a whole count of 2^-1200.
+fn in_units(number: F64) -> Integer {
+  (digits, shift) = as_fraction(number)
+  digits.shl(1200 - shift)
 }
 
 // Jeffreys' prior gives the outcomes a chance of (2s)! (2f)! / (s! f! n! 4^n).
