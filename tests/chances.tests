@@ -1,6 +1,6 @@
-// Tests of the judge's statistical promises. They know nothing of how its ranges are made.
+// Tests of the statistical promises. They know nothing of how the ranges are made.
 
-import canary { Counts, Judge, Side, Verdict }
+import canary { Counts, Entry, Judge, Metric, Panel, Side, Verdict }
 import random
 
 // Returns the exact chance that `has_erred` is ever true of one side's totals, when it's asked
@@ -193,4 +193,69 @@ fn first_verdict_with_timeouts(seconds_to_hold_successes: Int) -> Verdict {
 test "slow failures bring a false verdict, unless the successes are held back as long" {
   expect first_verdict_with_timeouts(0) == :promote
   expect first_verdict_with_timeouts(timeout_seconds) == :roll_back
+}
+
+// Each metric's baseline is known almost exactly. A candidate that fails an eighth of the time is
+// right at both limits, so any standing but undecided is false.
+fn panel_at_its_limits(metric_count: Size, probability: F64) -> Panel {
+  metrics = List.filled_by(metric_count, index => Metric {
+    name: "{index}",
+    tolerance: 0.0625,
+    ratio: 2.0,
+    ceiling: 0.125,
+  })
+
+  known = Counts { successes: 31 * 2.pow(57), failures: 2.pow(57) }
+  var panel = Panel(metrics, probability)
+  panel.report(metrics.map(metric => Entry {
+    metric: metric.name,
+    side: :baseline,
+    batch: known,
+    open: 0,
+  }))
+
+  panel
+}
+
+fn has_decided_a_limit(panel: Panel) -> Bool {
+  panel.findings().any(found => found.comparison != :undecided or found.ceiling != :undecided)
+}
+
+// These shares add up to the error probability, however the metrics depend on each other.
+test "the chance that one side of a metric ever brings a false standing is within its share" {
+  metric_count = each(1, 3, 8)
+  probability = each(0.01, 0.5)
+  panel = panel_at_its_limits(metric_count, probability)
+  chance = chance_of_ever(0.125, 100, batch => {
+    var next = copy panel
+    next.report([Entry { metric: "0", side: :candidate, batch, open: 0 }]) catch _ {
+      panic("the totals are small")
+    }
+
+    has_decided_a_limit(next)
+  })
+
+  share = probability / F64(2 * metric_count)
+  expect share / 10.0 <= chance <= share
+}
+
+// Every request counts as a failure for just one of the eight metrics.
+fn ever_errs_on_the_same_requests(seed: Int) -> Bool {
+  var panel = panel_at_its_limits(8, 0.2), rng = random.new(seed)
+  for _ in 0..100 {
+    failed = "{rng.below(8)}"
+    panel.report(panel.metrics.map(metric => {
+      batch = if metric.name == failed { Counts { failures: 1 } } else { Counts { successes: 1 } }
+      Entry { metric: metric.name, side: :candidate, batch, open: 0 }
+    }))
+
+    if has_decided_a_limit(panel) { return true }
+  }
+
+  false
+}
+
+test "metrics that count the same requests seldom get a false standing" {
+  seeds = List.filled_by(100, seed => seed)
+  expect seeds.count(seed => ever_errs_on_the_same_requests(seed)) <= 20
 }
