@@ -79,22 +79,84 @@ type Tally { totals: Counts = Counts {}, open: Int = 0 }
 
 Tally is Equal
 
+type Tallies = Map<(Text, Side), Tally>
+
 // As with a judge, the settings can't be changed.
 pub type Panel {
   pub readonly metrics: List<Metric>,
   pub readonly error_probability: F64,
-  tallies: Map<(Text, Side), Tally>,
+  tallies: Tallies,
 }
+  claim are_valid_settings(@metrics, @error_probability)
+  claim every metric in @metrics {
+    @tallies.has((metric.name, :candidate)) and @tallies.has((metric.name, :baseline))
+  }
+  claim every key, _ in @tallies {
+    any metric in @metrics { metric.name == key.0 }
+  }
 
 pub Panel is Equal
+
+spec fn are_valid_settings(metrics: [Metric], error_probability: F64) -> Bool {
+  metrics.size > 0
+    and 0.0 < error_probability < 1.0
+    and every at in 0..metrics.size { metric_fault(metrics, at) is none }
+}
+
+spec fn metric_fault(metrics: [Metric], at: Int) -> PanelFault? {
+  require 0 <= at < metrics.size
+
+  metric = metrics[at]
+  if any earlier in 0..at { metrics[earlier].name == metric.name } { return :repeated_name }
+  if metric.name == "" { return :empty_name }
+  if not (-1.0 < metric.tolerance < 1.0) { return :bad_tolerance }
+  if not (metric.ratio.is_finite() and metric.ratio > 0.0) { return :bad_ratio }
+  if metric.ceiling is some(ceiling) and not (0.0 < ceiling < 1.0) { return :bad_ceiling }
+  none
+}
 
 // The error probability bounds the chance that this panel ever gives a false verdict or standing,
 // on any of its metrics.
 pub fn Panel.new(take metrics: List<Metric>, error_probability: F64) -> Panel fails PanelError {
+  claim succeeds == are_valid_settings(old metrics, error_probability)
+  claim if succeeds {
+    identical(result.metrics, old metrics) and result.error_probability == error_probability
+  }
+
+  claim if succeeds {
+    every _, tally in result.tallies { tally.totals == Counts {} and tally.open == 0 }
+  }
+
+  // A refusal names the first metric at fault, and none if they're all good.
+  claim if fails error {
+    if error.metric is some(name) {
+      any at, metric in old metrics {
+        metric.name == name
+          and metric_fault(old metrics, at) == error.reason
+          and every earlier in 0..at { metric_fault(old metrics, earlier) is none }
+      }
+    } else {
+      error.reason == (if (old metrics).size == 0 { :no_metrics } else { :bad_error_probability })
+        and every at in 0..(old metrics).size { metric_fault(old metrics, at) is none }
+    }
+  }
+
   if metrics.is_empty() { fail PanelError { reason: :no_metrics } }
 
-  var tallies = Map<(Text, Side), Tally>()
-  for metric in metrics {
+  var tallies = Tallies()
+  for at, metric in metrics {
+    invariant every earlier in 0..at { metric_fault(metrics, earlier) is none }
+    invariant every earlier in 0..at {
+      tallies.has((metrics[earlier].name, :candidate))
+        and tallies.has((metrics[earlier].name, :baseline))
+    }
+
+    invariant every key, _ in tallies {
+      any earlier in 0..at { metrics[earlier].name == key.0 }
+    }
+
+    invariant every _, tally in tallies { tally.totals == Counts {} and tally.open == 0 }
+
     if tallies.has((metric.name, :candidate)) {
       fail PanelError { reason: :repeated_name, metric: metric.name }
     }
@@ -121,15 +183,81 @@ pub fn Panel.open_requests(self, metric: Text, side: Side) -> Int? {
 // Takes in entries from one moment: all of them, or none if it fails. A side that's left out keeps
 // its totals and its figure.
 pub fn Panel.report(edit self, entries: [Entry]) fails ReportError {
-  var updates = Map<(Text, Side), Tally>()
-  for entry in entries {
+  claim succeeds == every at in 0..entries.size { entry_fault(old self, entries, at) is none }
+  claim if fails error {
+    any at, entry in entries {
+      entry.metric == error.metric
+        and entry_fault(old self, entries, at) == error.reason
+        and every earlier in 0..at { entry_fault(old self, entries, earlier) is none }
+    }
+  }
+
+  claim if fails { identical(self, old self) }
+  claim if succeeds {
+    every entry in entries { is_entered(entry, old @tallies, @tallies) }
+  }
+
+  claim every key: (Text, Side) {
+    (any entry in entries { (entry.metric, entry.side) == key })
+      or @tallies.get(key) == (old @tallies).get(key)
+  }
+
+  claim identical(self, Panel { ..old self, tallies: @tallies })
+
+  var updates = Tallies()
+  for at, entry in entries {
+    invariant every earlier in 0..at { entry_fault(self, entries, earlier) is none }
+    invariant every earlier in 0..at { is_entered(entries[earlier], @tallies, updates) }
+    invariant every given, _ in updates {
+      @tallies.has(given)
+        and any earlier in 0..at { (entries[earlier].metric, entries[earlier].side) == given }
+    }
+
     key = (entry.metric, entry.side)
     tally = @tallies.get(key) else fail entry.refusal(:unknown_metric)
     if updates.has(key) { fail entry.refusal(:repeated_entry) }
     updates[key] = tally.after(entry)
   }
 
-  for key, tally in updates { @tallies[key] = tally }
+  for key, tally in updates {
+    invariant every other: (Text, Side) {
+      @tallies.get(other)
+        == if updates.has(other) and not _rest.has(other) {
+          updates.get(other)
+        } else {
+          (old @tallies).get(other)
+        }
+    }
+
+    @tallies[key] = tally
+  }
+}
+
+spec fn entry_fault(panel: Panel, entries: [Entry], at: Int) -> ReportFault? {
+  require 0 <= at < entries.size
+
+  Entry { metric, side, batch, open } = entries[at]
+  seen = panel.totals(metric, side) else return :unknown_metric
+  if any earlier in 0..at {
+    entries[earlier].metric == metric and entries[earlier].side == side
+  } {
+    return :repeated_entry
+  }
+
+  if batch.successes < 0 or batch.failures < 0 { return :negative_count }
+  if open < 0 { return :negative_figure }
+  requests = seen.successes + seen.failures + batch.successes + batch.failures + open
+  if requests > Int.max_value() { return :too_many_requests }
+  none
+}
+
+// The entry's batch was added once to its own side, and its figure replaced the last.
+spec fn is_entered(entry: Entry, before: Tallies, after: Tallies) -> Bool {
+  before.get((entry.metric, entry.side)) is some(was)
+    and after.get((entry.metric, entry.side)) is some(now)
+    and now.totals.successes == was.totals.successes + entry.batch.successes
+    and now.totals.failures == was.totals.failures + entry.batch.failures
+    and now.open == entry.open
 }
 
 // Explains the verdict, with a finding for each metric in the order of the settings.
@@ -146,6 +274,8 @@ pub fn Panel.verdict(self) -> Verdict {
 }
 
 fn Panel.evidence_on(self, metric: Metric) -> Evidence {
+  proved require @tallies.has((metric.name, :candidate)), @tallies.has((metric.name, :baseline))
+
   log_threshold = shared_log_threshold(@error_probability, @metrics.size)
   candidate = @tallies[(metric.name, :candidate)].plausible_rates(log_threshold)
   baseline = @tallies[(metric.name, :baseline)].plausible_rates(log_threshold)
