@@ -262,11 +262,68 @@ spec fn is_entered(entry: Entry, before: Tallies, after: Tallies) -> Bool {
 
 // Explains the verdict, with a finding for each metric in the order of the settings.
 pub fn Panel.findings(self) -> List<Finding> {
+  claim result.size == @metrics.size
+  claim every at, metric in @metrics { is_evidence_on(self, metric.name, result[at].evidence) }
+  claim every at, metric in @metrics { is_finding_on(metric, result[at]) }
+
   @metrics.map(metric => metric.finding(@evidence_on(metric)))
+}
+
+spec fn is_evidence_on(panel: Panel, name: Text, evidence: Evidence) -> Bool {
+  is_range_of(panel, name, :candidate, evidence.candidate)
+    and is_range_of(panel, name, :baseline, evidence.baseline)
+    and just_spans(evidence.difference, evidence.candidate, evidence.baseline)
+}
+
+spec fn is_range_of(panel: Panel, name: Text, side: Side, range: Range) -> Bool {
+  Tally { totals, open } = panel.tallies.get((name, side)) else return false
+  log_threshold = shared_log_threshold(panel.error_probability, panel.metrics.size)
+  0.0 <= range.low <= range.high <= 1.0
+    and range
+      == sequence.plausible_rates_while_open(totals.successes, totals.failures, open, log_threshold)
+}
+
+// The standings and the verdict are what the metric's limits make of the finding's evidence.
+spec fn is_finding_on(metric: Metric, finding: Finding) -> Bool {
+  finding.name == metric.name
+    and is_comparison_on(metric, finding.evidence, finding.comparison)
+    and is_ceiling_on(metric, finding.evidence.candidate, finding.ceiling)
+    and (finding.verdict == :promote) == meets_every_limit(finding)
+    and (finding.verdict == :roll_back) == breaks_a_limit(finding)
+}
+
+spec fn is_comparison_on(metric: Metric, evidence: Evidence, standing: Standing) -> Bool {
+  Evidence { candidate, baseline, difference } = evidence
+  Metric { ratio, tolerance, .. } = metric
+  if ratio == 1.0 {
+    (standing == :met) == (difference.high < tolerance)
+      and (standing == :broken) == (difference.low > tolerance)
+  } else {
+    (standing == :met) == (candidate.high - tolerance < ratio * baseline.low)
+      and (standing == :broken) == (candidate.low - tolerance > ratio * baseline.high)
+  }
+}
+
+spec fn is_ceiling_on(metric: Metric, candidate: Range, standing: Standing?) -> Bool {
+  ceiling = metric.ceiling else return standing is none
+  standing is some(found)
+    and (found == :met) == (candidate.high < ceiling)
+    and (found == :broken) == (candidate.low > ceiling)
+}
+
+spec fn meets_every_limit(finding: Finding) -> Bool {
+  finding.comparison == :met and (finding.ceiling is none or finding.ceiling == :met)
+}
+
+spec fn breaks_a_limit(finding: Finding) -> Bool {
+  finding.comparison == :broken or finding.ceiling == :broken
 }
 
 // Returns the verdict on the whole release. As with a judge, act on the first that isn't `wait`.
 pub fn Panel.verdict(self) -> Verdict {
+  claim (result == :promote) == every finding in @findings() { meets_every_limit(finding) }
+  claim (result == :roll_back) == any finding in @findings() { breaks_a_limit(finding) }
+
   findings = @findings()
   if findings.any(finding => finding.verdict == :roll_back) { return :roll_back }
   if findings.all(finding => finding.verdict == :promote) { return :promote }
@@ -275,6 +332,8 @@ pub fn Panel.verdict(self) -> Verdict {
 
 fn Panel.evidence_on(self, metric: Metric) -> Evidence {
   proved require @tallies.has((metric.name, :candidate)), @tallies.has((metric.name, :baseline))
+
+  claim is_evidence_on(self, metric.name, result) and is_in_order(result)
 
   log_threshold = shared_log_threshold(@error_probability, @metrics.size)
   candidate = @tallies[(metric.name, :candidate)].plausible_rates(log_threshold)
@@ -295,7 +354,17 @@ fn shared_log_threshold(probability: F64, metric_count: Size) -> F64 {
   2.0.ln() - probability.ln() + F64(metric_count).ln()
 }
 
+spec fn is_in_order(evidence: Evidence) -> Bool {
+  0.0 <= evidence.candidate.low <= evidence.candidate.high <= 1.0
+    and 0.0 <= evidence.baseline.low <= evidence.baseline.high <= 1.0
+    and -1.0 <= evidence.difference.low <= evidence.difference.high <= 1.0
+}
+
 fn Metric.finding(self, evidence: Evidence) -> Finding {
+  proved require @fault() is none, is_in_order(evidence)
+
+  claim identical(result.evidence, evidence) and is_finding_on(self, result)
+
   comparison = @comparison(evidence)
   ceiling = @ceiling.map(limit => standing_of(evidence.candidate, limit, limit))
   verdict: Verdict = match (comparison, ceiling) {
@@ -308,16 +377,34 @@ fn Metric.finding(self, evidence: Evidence) -> Finding {
 }
 
 fn Metric.comparison(self, evidence: Evidence) -> Standing {
+  proved require @fault() is none, is_in_order(evidence)
+
+  claim is_comparison_on(self, evidence, result)
+
   // A judge leaves a little more room for rounding, and this has to agree with it to the last bit.
   if @ratio == 1.0 {
     return standing_of(evidence.difference, @tolerance, @tolerance)
   }
 
-  // `mul_add` rounds just once, so a float that's strictly beyond its result is beyond the exact
-  // limit too. That isn't so of a product and then a sum.
-  lowest = @ratio.mul_add(evidence.baseline.low, @tolerance)
-  highest = @ratio.mul_add(evidence.baseline.high, @tolerance)
-  standing_of(evidence.candidate, lowest, highest)
+  // With the tolerance on the candidate's side, each side is rounded just once. That can make two
+  // numbers equal, but can't put them out of order, as rounding a product and then a sum could.
+  Evidence { candidate, baseline, .. } = evidence
+  excess = Range { low: candidate.low - @tolerance, high: candidate.high - @tolerance }
+  proof shifting_keeps_the_order(candidate.low, candidate.high, @tolerance)
+  proof scaling_keeps_the_order(baseline.low, baseline.high, @ratio)
+  standing_of(excess, @ratio * baseline.low, @ratio * baseline.high)
+}
+
+proof fn shifting_keeps_the_order(low: F64, high: F64, tolerance: F64) {
+  require 0.0 <= low <= high <= 1.0, -1.0 < tolerance < 1.0
+
+  claim low - tolerance <= high - tolerance
+}
+
+proof fn scaling_keeps_the_order(low: F64, high: F64, ratio: F64) {
+  require 0.0 <= low <= high <= 1.0, 0.0 < ratio <= F64.max_value()
+
+  claim ratio * low <= ratio * high
 }
 
 // Says where a range stands against a limit that's somewhere from `lowest` to `highest`.
