@@ -273,14 +273,17 @@ spec fn is_evidence_on(panel: Panel, name: Text, evidence: Evidence) -> Bool {
   is_range_of(panel, name, :candidate, evidence.candidate)
     and is_range_of(panel, name, :baseline, evidence.baseline)
     and just_spans(evidence.difference, evidence.candidate, evidence.baseline)
+    and evidence.difference == difference_between(evidence.candidate, evidence.baseline)
 }
 
 spec fn is_range_of(panel: Panel, name: Text, side: Side, range: Range) -> Bool {
   Tally { totals, open } = panel.tallies.get((name, side)) else return false
   log_threshold = shared_log_threshold(panel.error_probability, panel.metrics.size)
   0.0 <= range.low <= range.high <= 1.0
-    and range
-      == sequence.plausible_rates_while_open(totals.successes, totals.failures, open, log_threshold)
+    and identical(
+      range,
+      sequence.plausible_rates_while_open(totals.successes, totals.failures, open, log_threshold),
+    )
 }
 
 // The standings and the verdict are what the metric's limits make of the finding's evidence.
@@ -395,13 +398,13 @@ fn Metric.comparison(self, evidence: Evidence) -> Standing {
   standing_of(excess, @ratio * baseline.low, @ratio * baseline.high)
 }
 
-proof fn shifting_keeps_the_order(low: F64, high: F64, tolerance: F64) {
+internal proof fn shifting_keeps_the_order(low: F64, high: F64, tolerance: F64) {
   require 0.0 <= low <= high <= 1.0, -1.0 < tolerance < 1.0
 
   claim low - tolerance <= high - tolerance
 }
 
-proof fn scaling_keeps_the_order(low: F64, high: F64, ratio: F64) {
+internal proof fn scaling_keeps_the_order(low: F64, high: F64, ratio: F64) {
   require 0.0 <= low <= high <= 1.0, 0.0 < ratio <= F64.max_value()
 
   claim ratio * low <= ratio * high

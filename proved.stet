@@ -1,6 +1,6 @@
-// Laws about several calls of a judge. They call it as a user would.
+// Laws about several calls of a judge or a panel. They call it as a user would.
 
-import ./canary { Counts, Judge, Range, Side }
+import ./canary { Counts, Entry, Judge, Metric, Panel, Range, Side }
 import ./stats/sequence
 
 // Two batches leave a judge just as their sum does, so by repeating this, any number do.
@@ -151,4 +151,80 @@ pub proof fn no_promotion_without_a_success(judge: Judge) {
   require judge.tolerance <= 0.0, judge.candidate.successes == 0
 
   claim judge.verdict() != :promote
+}
+
+spec fn has_same_requests(panel: Panel, name: Text, judge: Judge) -> Bool {
+  panel.totals(name, :candidate) == judge.candidate
+    and panel.totals(name, :baseline) == judge.baseline
+    and panel.open_requests(name, :candidate) == judge.candidate_open
+    and panel.open_requests(name, :baseline) == judge.baseline_open
+}
+
+// A tinier share may have lost digits, so no judge can be given it. Those are left to the tests.
+pub proof fn a_metric_has_a_judges_evidence_at_its_share(panel: Panel, at: Int, judge: Judge) {
+  require 0 <= at < panel.metrics.size, has_same_requests(panel, panel.metrics[at].name, judge)
+  require judge.error_probability == panel.error_probability / F64(panel.metrics.size)
+  require judge.error_probability >= 2.3e-308
+
+  claim panel.findings()[at].evidence == judge.evidence()
+}
+
+pub proof fn a_panel_of_one_tolerance_is_a_judge(panel: Panel, judge: Judge) {
+  spec metric = panel.metrics[0]
+
+  require panel.metrics.size == 1, metric.ratio == 1.0, metric.ceiling is none
+  require metric.tolerance == judge.tolerance, panel.error_probability == judge.error_probability
+  require has_same_requests(panel, metric.name, judge)
+
+  claim panel.findings()[0].evidence == judge.evidence()
+  claim panel.verdict() == judge.verdict()
+
+  one_share_is_the_whole(panel.error_probability, panel.metrics.size)
+}
+
+proof fn one_share_is_the_whole(probability: F64, count: Int) {
+  require 0.0 < probability < 1.0, count == 1
+
+  claim probability / F64(count) == probability and probability * F64(count) == probability
+
+  prove identical(F64(count), 1.0)
+}
+
+// A standing can be false only if one of the metric's true rates is outside its range.
+pub proof fn no_false_standing_within_the_ranges(
+  panel: Panel,
+  at: Int,
+  candidate: F64,
+  baseline: F64,
+) {
+  require 0 <= at < panel.metrics.size
+
+  spec metric = panel.metrics[at]
+  spec finding = panel.findings()[at]
+
+  require finding.evidence.candidate.low <= candidate <= finding.evidence.candidate.high
+  require finding.evidence.baseline.low <= baseline <= finding.evidence.baseline.high
+
+  claim if finding.ceiling == :met { metric.ceiling is some(ceiling) and candidate < ceiling }
+  claim if finding.ceiling == :broken { metric.ceiling is some(ceiling) and candidate > ceiling }
+  claim if finding.comparison == :met { is_surely_under(metric, candidate, baseline) }
+  claim if finding.comparison == :broken { is_surely_over(metric, candidate, baseline) }
+
+  (first, second) = (finding.evidence.candidate, finding.evidence.baseline)
+  rounding_keeps_the_order(first, second, candidate, baseline)
+  canary.shifting_keeps_the_order(first.low, candidate, metric.tolerance)
+  canary.shifting_keeps_the_order(candidate, first.high, metric.tolerance)
+  canary.scaling_keeps_the_order(second.low, baseline, metric.ratio)
+  canary.scaling_keeps_the_order(baseline, second.high, metric.ratio)
+}
+
+// Neither side of these is rounded twice, so each is true only if it's true of the exact numbers.
+spec fn is_surely_under(metric: Metric, candidate: F64, baseline: F64) -> Bool {
+  if metric.ratio == 1.0 { return candidate - baseline < metric.tolerance }
+  candidate - metric.tolerance < metric.ratio * baseline
+}
+
+spec fn is_surely_over(metric: Metric, candidate: F64, baseline: F64) -> Bool {
+  if metric.ratio == 1.0 { return candidate - baseline > metric.tolerance }
+  candidate - metric.tolerance > metric.ratio * baseline
 }
