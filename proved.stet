@@ -228,3 +228,95 @@ spec fn is_surely_over(metric: Metric, candidate: F64, baseline: F64) -> Bool {
   if metric.ratio == 1.0 { return candidate - baseline > metric.tolerance }
   candidate - metric.tolerance > metric.ratio * baseline
 }
+
+spec fn has_same_reports(a: Panel, b: Panel) -> Bool {
+  every name: Text {
+    every side: Side {
+      a.totals(name, side) == b.totals(name, side)
+        and a.open_requests(name, side) == b.open_requests(name, side)
+    }
+  }
+}
+
+pub proof fn the_order_of_metrics_changes_nothing(a: Panel, b: Panel) {
+  require identical(a.error_probability, b.error_probability), has_same_reports(a, b)
+  require a.metrics.size == b.metrics.size, has_metrics_of(a, b), has_metrics_of(b, a)
+
+  claim a.verdict() == b.verdict()
+
+  prove every i in 0..a.metrics.size {
+    every j in 0..b.metrics.size {
+      if identical(a.metrics[i], b.metrics[j]) {
+        a.findings()[i].verdict == b.findings()[j].verdict
+      }
+    }
+  } by {
+    a_finding_ignores_its_place(a, b, i, j)
+  }
+}
+
+spec fn has_metrics_of(a: Panel, b: Panel) -> Bool {
+  every j in 0..b.metrics.size {
+    any i in 0..a.metrics.size { identical(a.metrics[i], b.metrics[j]) }
+  }
+}
+
+pub proof fn a_finding_ignores_its_place(a: Panel, b: Panel, i: Int, j: Int) {
+  require identical(a.error_probability, b.error_probability), has_same_reports(a, b)
+  require a.metrics.size == b.metrics.size, 0 <= i < a.metrics.size, 0 <= j < b.metrics.size
+  require identical(a.metrics[i], b.metrics[j])
+
+  claim a.findings()[i] == b.findings()[j]
+
+  name = a.metrics[i].name
+  prove a.totals(name, :candidate) == b.totals(name, :candidate)
+    and a.open_requests(name, :candidate) == b.open_requests(name, :candidate)
+  prove a.totals(name, :baseline) == b.totals(name, :baseline)
+    and a.open_requests(name, :baseline) == b.open_requests(name, :baseline)
+  prove identical(a.findings()[i].evidence.candidate, b.findings()[j].evidence.candidate)
+  prove identical(a.findings()[i].evidence.baseline, b.findings()[j].evidence.baseline)
+  prove a.findings()[i].evidence == b.findings()[j].evidence
+}
+
+// Any order of a report's entries can be reached by swapping two at a time.
+pub fn the_order_of_entries_changes_nothing(
+  panel: Panel,
+  entries: [Entry],
+  i: Int,
+  j: Int,
+) -> Bool {
+  require 0 <= i < entries.size, 0 <= j < entries.size
+
+  claim never panics
+  claim if succeeds { result }
+
+  var first = copy panel, second = copy panel, swapped = copy entries
+  swapped.swap(i, j)
+  first.report(entries)
+  second.report(swapped) catch _ { return false }
+  panel.metrics.all(metric => Side.all.all(side => {
+    first.totals(metric.name, side) == second.totals(metric.name, side)
+      and first.open_requests(metric.name, side) == second.open_requests(metric.name, side)
+  }))
+}
+
+// Whatever the baseline does, as in an outage, a ceiling holds back a candidate that hasn't
+// succeeded.
+pub proof fn no_promotion_past_a_ceiling_without_a_success(panel: Panel, at: Int) {
+  require 0 <= at < panel.metrics.size, panel.metrics[at].ceiling is not none
+  require panel.totals(panel.metrics[at].name, :candidate)?.successes == 0
+
+  claim panel.verdict() != :promote
+
+  prove panel.findings()[at].evidence.candidate.high == 1.0
+}
+
+pub proof fn a_flawless_baseline_needs_a_positive_tolerance(panel: Panel, at: Int) {
+  require 0 <= at < panel.metrics.size, panel.metrics[at].tolerance <= 0.0
+  require panel.totals(panel.metrics[at].name, :baseline)?.failures == 0
+
+  claim panel.verdict() != :promote
+
+  prove panel.findings()[at].evidence.baseline.low == 0.0
+  prove panel.findings()[at].comparison != :met
+}
