@@ -302,3 +302,25 @@ test "a ratio needs a positive tolerance to pass against a baseline that has nev
 test "a limit that no rate could meet is broken before any outcome" {
   expect Panel([Metric { ..slow, ratio: 0.5, tolerance: -0.6 }], 0.05).verdict() == :roll_back
 }
+
+test "the largest counts decide limits that are a millionth away, at any error probability" {
+  most = Int.max_value()
+  (gap, verdict, standing) =
+    each((1e-6, Verdict.promote, Standing.met), (-1e-6, Verdict.roll_back, Standing.broken))
+  metrics = List.filled_by(each(1, 1000), index => Metric {
+    name: "{index}",
+    tolerance: gap,
+    ratio: 2.0,
+    ceiling: 0.02 + gap,
+  })
+
+  var panel = Panel(metrics, each(5e-324, 0.05, 1.0.nextafter(0.0)))
+  panel.report(
+    metrics.map(metric => entry(metric.name, :candidate, most - most / 50 - 9, most / 50, 9))
+  )
+  panel.report(
+    metrics.map(metric => entry(metric.name, :baseline, most - most / 100, most / 100, 0))
+  )
+  expect panel.verdict() == verdict
+  expect panel.findings().all(found => found.comparison == standing and found.ceiling == standing)
+}
