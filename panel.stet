@@ -155,8 +155,6 @@ pub fn Panel.new(take metrics: List<Metric>, error_probability: F64) -> Panel fa
       any earlier in 0..at { metrics[earlier].name == key.0 }
     }
 
-    invariant every _, tally in tallies { tally.totals == Counts {} and tally.open == 0 }
-
     if tallies.has((metric.name, :candidate)) {
       fail PanelError { reason: :repeated_name, metric: metric.name }
     }

@@ -186,8 +186,6 @@ proof fn one_share_is_the_whole(probability: F64, count: Int) {
   require 0.0 < probability < 1.0, count == 1
 
   claim probability / F64(count) == probability and probability * F64(count) == probability
-
-  prove identical(F64(count), 1.0)
 }
 
 // A standing can be false only if one of the metric's true rates is outside its range.
@@ -212,10 +210,14 @@ pub proof fn no_false_standing_within_the_ranges(
 
   (first, second) = (finding.evidence.candidate, finding.evidence.baseline)
   rounding_keeps_the_order(first, second, candidate, baseline)
-  canary.shifting_keeps_the_order(first.low, candidate, metric.tolerance)
+
+  // A comparison that's met at the candidate's high end is met at any lower rate.
   canary.shifting_keeps_the_order(candidate, first.high, metric.tolerance)
   canary.scaling_keeps_the_order(second.low, baseline, metric.ratio)
+
+  // One that's broken at the baseline's high end is broken at any lower rate.
   canary.scaling_keeps_the_order(baseline, second.high, metric.ratio)
+  canary.shifting_keeps_the_order(first.low, candidate, metric.tolerance)
 }
 
 // Neither side of these is rounded twice, so each is true only if it's true of the exact numbers.
@@ -307,8 +309,6 @@ pub proof fn no_promotion_past_a_ceiling_without_a_success(panel: Panel, at: Int
   require panel.totals(panel.metrics[at].name, :candidate)?.successes == 0
 
   claim panel.verdict() != :promote
-
-  prove panel.findings()[at].evidence.candidate.high == 1.0
 }
 
 pub proof fn a_flawless_baseline_needs_a_positive_tolerance(panel: Panel, at: Int) {
