@@ -2,7 +2,8 @@
 A sequential canary judge. Give it the successes and failures of a candidate and a baseline as they
 arrive, with how many requests are still open, and it says whether to promote, roll back or wait.
 You may ask after every outcome, and the chance that it *ever* gives a false verdict stays within
-the probability that you chose.
+the probability that you chose. To judge a release on several metrics at once, use a
+[panel](#several-metrics-a-panel).
 
 Add it to your program with `stet add PATH_TO_THIS_FOLDER acme/canary`, under any scope you like.
 
@@ -59,9 +60,61 @@ For a whole rollout with a deadline, try the demo: `stet run examples/rollout.st
 - **Act on the first verdict.** The answer depends on the totals and the latest figures alone, so
   more requests can turn it back to `:wait`, or even reverse it.
 - **Promote means within the tolerance, and not healthy.** If the baseline fails every time,
-  as in an outage, even a candidate that's untried or always fails can be promoted.
+  as in an outage, even a candidate that's untried or always fails can be promoted. A panel's
+  ceiling prevents that.
 - **Set a deadline.** A difference near the tolerance may mean waiting forever. Even two sides that
   both fail 2% of the time need about 14,000 outcomes each, at the settings above.
+
+## Several metrics: a panel
+A panel judges a whole release. Each metric has its own limits, and one error probability bounds the
+chance that any verdict or standing is ever false, even if the metrics count the same requests. The
+advice above applies to each metric.
+
+```stet
+import acme/canary { Counts, Entry, Metric, Panel }
+
+fn main() {
+  metrics = [
+    Metric { name: "errors", tolerance: 0.01, ceiling: 0.05 },  // One point more, and under 5%.
+    Metric { name: "slow", tolerance: 0.02 },
+    Metric { name: "crashes", tolerance: 0.0001, ratio: 2.0 },  // Twice as often, plus 0.0001.
+  ]
+  var panel = Panel(metrics, error_probability: 0.05)
+
+  // A report is from one moment. Each entry has new outcomes, and a new figure for open requests.
+  candidate = Counts { successes: 19_900, failures: 100 }
+  baseline = Counts { successes: 199_980, failures: 20 }
+  panel.report([
+    Entry { metric: "crashes", side: :candidate, batch: candidate, open: 12 },
+    Entry { metric: "crashes", side: :baseline, batch: baseline, open: 30 },
+  ])
+
+  Console.print("{panel.verdict()}")  // This prints roll_back.
+  for finding in panel.findings() {
+    Console.print("{finding.name}: {finding.comparison}")  // Only that of crashes is broken.
+  }
+}
+```
+
+| Call | What it does |
+|-|-|
+| `Panel(metrics, error_probability)` | Starts a panel. The probability and the tolerances are accepted as a judge's are. It fails if there's no metric, a name is empty or repeated, a ratio isn't finite and above 0, or a ceiling isn't strictly between 0 and 1. Names are compared exactly. Its `PanelError` has a `reason`, and the first `metric` at fault, if any. |
+| `report(entries)` | Adds each entry's batch, and replaces its side's figure. What's left out keeps its totals and figure. The whole report is refused for an unknown name, the same metric and side twice, a negative number, or new totals and a new figure that together pass 2^63 - 1. Its `ReportError` has a `reason`, and the `metric` of the first entry at fault. |
+| `verdict()` | Returns `:roll_back` if any limit is broken, `:promote` if all are met, and otherwise `:wait`. Each metric takes about as long as a judge does. |
+| `findings()` | Lists each metric's `name`, `verdict` and `evidence` in your order, with the standings of its `comparison` and its `ceiling`. A standing is `:met`, `:broken` or `:undecided`, and `ceiling` is none if the metric has none. |
+| `totals(metric, side)`, `open_requests(metric, side)` | Return what has been reported, or none for an unknown name. To resume, make a panel from the saved fields `metrics` and `error_probability`, and report the saved totals and figures. |
+
+With k metrics, each one's evidence is what a judge would give at one kth of the probability.
+- **The comparison** is met if the candidate's whole range is below ratio × the baseline's low end +
+  tolerance, and broken if it's wholly above ratio × the baseline's high end + tolerance. The ratio
+  is 1 unless you give one.
+- **A ceiling** is met if the candidate's whole range is below it, and broken if it's wholly above.
+- Otherwise a limit is undecided. Rounding may leave a very close one undecided, and never decides
+  one.
+
+**A ratio needs a positive tolerance to pass against a baseline that has never failed.** That
+baseline's range starts at 0, and any ratio times 0 is 0. So at a tolerance of 0, even a flawless
+candidate waits for as long as the baseline is flawless too.
 
 ## How it works
 Each rate has a confidence sequence, made from a beta-binomial mixture with Jeffreys' prior. A rate
@@ -128,5 +181,31 @@ or that a verdict ever comes. Those rest on the argument above, and on these tes
 - In simulated trials that peek and steer the traffic, clear differences get the right verdict, and
   one that's at the tolerance seldom gets any.
 
-Only the settings, each batch's counts and each figure are checked at run time. Nothing checks that
-outcomes are independent, that every open request is reported, or that the rates hold steady.
+Proved of a panel, for every input:
+- Settings and reports are refused exactly as the table says, with the reason and the first metric
+  at fault. A refused report changes nothing. An accepted one adds each batch once, replaces those
+  sides' figures, and leaves the rest alone. No call panics.
+- A release, like each metric, is promoted exactly when every limit is met, and rolled back exactly
+  when any is broken. The order of the metrics affects neither the verdict nor a metric's finding,
+  and the order of the entries affects neither the totals and figures nor whether they're accepted.
+- Each standing follows from its metric's evidence by the rules above, as they're worked out in
+  floats. While a metric's true rates are inside its ranges, its standings can't be false.
+- A metric's evidence depends only on its own totals and figures, the probability and the number of
+  metrics. It's exactly a judge's at one kth of the probability, if that's at least 2.3e-308.
+- A panel of one metric, with ratio 1 and no ceiling, gives exactly a judge's evidence and verdict.
+- A release isn't promoted while a metric has a ceiling and a candidate that has never succeeded, or
+  has no positive tolerance and a baseline that has never failed.
+
+A panel's **bound on false verdicts and standings is only tested** too, and so are these other jobs:
+- Its ranges are compared with the exact model, at any counts and at probabilities down to 5e-324.
+- At the closest tolerances, and ratios of every size, comparisons are checked in exact arithmetic.
+  The closest comparisons and ceilings stand after drawn endings of the open requests.
+- For a candidate that's right at a metric's limits, the chance of a false standing is added up over
+  every run of 100 outcomes, and is within its share. Eight metrics that count the same requests are
+  simulated.
+- Drawn reports give the findings and verdicts of judges that are combined by hand. Resuming from
+  one report is tried on examples, and so is deciding close limits at the largest counts.
+
+Only the settings, the names, each batch's counts and each figure are checked at run time. Nothing
+checks that outcomes are independent, that every open request is reported, or that the rates hold
+steady.
