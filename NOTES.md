@@ -1,7 +1,11 @@
 # Notes
 
 ## Open questions about the spec
-None.
+- Is it right that a dropped metric's share of the probability goes unused? The ticket doesn't say.
+  I can choose what to drop after looking, so sharing it out again would break rule 9. So a panel
+  that's dropped to one metric needs more outcomes than a judge at the whole probability, and rule
+  12 is read as being about a panel that starts with one. To resume after a drop, I also have to
+  save how many metrics the panel started with.
 
 ## Rules that must always hold
 1. However often I ask, the chance that I'm ever given a false verdict is at most the probability
@@ -22,13 +26,19 @@ None.
 8. If I report no open requests, I get the answers that my totals alone give.
 9. However often I ask, the chance that a panel ever gives any false verdict or standing is at most
    my one probability, on rule 1's conditions for each metric. That's so even when metrics count
-   the same requests. Met is false unless the candidate's true rate is strictly under the limit,
-   and broken unless it's strictly over. Rounding never decides a limit.
+   the same requests, and whatever I drop after looking. Met is false unless the candidate's true
+   rate is strictly under the limit, and broken unless it's strictly over. Rounding never decides a
+   limit.
 10. A release is promoted exactly when every limit is met, and rolled back exactly when any is
     broken, in whatever order I list metrics or entries.
 11. Rules 3 to 8 hold for a panel too, with each limit in place of the tolerance. A report that's
     refused changes nothing, even if some of its entries were good.
-12. A panel of one metric, with ratio 1 and no ceiling, gives exactly a judge's evidence and verdict.
+12. A panel that starts with one metric, with ratio 1 and no ceiling, gives exactly a judge's
+    evidence and verdict.
+13. Once a metric is dropped, its limits never hold up or roll back the release.
+14. A drop loses nothing that I reported for another metric, and a refused drop changes nothing.
+15. What I can read back from a panel is enough to resume it with the same answers, even after a
+    drop.
 
 ## Other rules
 - A true difference that equals the tolerance makes either verdict false, and rule 1 covers that.
@@ -37,3 +47,4 @@ None.
 - If a metric and the error probability are both bad, the refusal names the metric.
 - A limit that no rate could meet, such as a ratio of 0.5 with a tolerance of -0.6, is accepted. It
   can be broken before any outcome.
+- Dropping a name that the panel doesn't have is refused as unknown, even if one metric is left.
