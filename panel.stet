@@ -62,6 +62,22 @@ ReportError is Shown {
   }
 }
 
+// Says why a drop was refused, and gives the name that was asked for.
+pub data DropError { reason: DropFault, metric: Text }
+
+pub type DropFault = unknown_metric | only_metric
+
+DropError is Shown {
+  fn text(self) -> Text {
+    why: Text = match @reason {
+      :unknown_metric => "the panel has no metric of that name"
+      :only_metric => "a panel's only remaining metric can't be dropped"
+    }
+
+    "metric \"{@metric}\": {why}"
+  }
+}
+
 pub type Standing = met | broken | undecided
 
 // What a panel makes of one metric. `ceiling` is none if the metric has no ceiling.
@@ -81,13 +97,17 @@ Tally is Equal
 
 type Tallies = Map<(Text, Side), Tally>
 
-// As with a judge, the settings can't be changed.
+// As with a judge, the settings can't be changed, except that a metric can be dropped.
 pub type Panel {
   pub readonly metrics: List<Metric>,
   pub readonly error_probability: F64,
+
+  // How many metrics the probability was shared among, including any that have since been dropped.
+  pub readonly starting_count: Int,
   tallies: Tallies,
 }
   claim are_valid_settings(@metrics, @error_probability)
+  claim @starting_count >= @metrics.size
   claim every metric in @metrics {
     @tallies.has((metric.name, :candidate)) and @tallies.has((metric.name, :baseline))
   }
@@ -120,7 +140,9 @@ spec fn metric_fault(metrics: [Metric], at: Int) -> PanelFault? {
 pub fn Panel.new(take metrics: List<Metric>, error_probability: F64) -> Panel fails PanelError {
   claim succeeds == are_valid_settings(old metrics, error_probability)
   claim if succeeds {
-    identical(result.metrics, old metrics) and result.error_probability == error_probability
+    identical(result.metrics, old metrics)
+      and result.error_probability == error_probability
+      and result.starting_count == (old metrics).size
   }
 
   claim if succeeds {
@@ -165,7 +187,8 @@ pub fn Panel.new(take metrics: List<Metric>, error_probability: F64) -> Panel fa
   }
 
   if not (0.0 < error_probability < 1.0) { fail PanelError { reason: :bad_error_probability } }
-  Panel { metrics, error_probability, tallies }
+  starting_count = metrics.size
+  Panel { metrics, error_probability, starting_count, tallies }
 }
 
 // Returns all that has been reported for one side of a metric, or none if there's no such metric.
@@ -258,6 +281,19 @@ spec fn is_entered(entry: Entry, before: Tallies, after: Tallies) -> Bool {
     and now.open == entry.open
 }
 
+// Stops judging the release on one metric, for good, and forgets what was reported for it. Its
+// share of the probability goes unused. If the others got it, someone who looked first could keep
+// whichever metric had been luckiest, and judge that one as if it had been the only one.
+pub fn Panel.drop(edit self, name: Text) fails DropError {
+  at = @metrics.find_where(metric => metric.name == name)
+    else fail DropError { reason: :unknown_metric, metric: name }
+  if @metrics.size == 1 { fail DropError { reason: :only_metric, metric: name } }
+
+  @metrics.remove(at)
+  @tallies.swap_remove((name, :candidate))
+  @tallies.swap_remove((name, :baseline))
+}
+
 // Explains the verdict, with a finding for each metric in the order of the settings.
 pub fn Panel.findings(self) -> List<Finding> {
   claim result.size == @metrics.size
@@ -276,7 +312,7 @@ spec fn is_evidence_on(panel: Panel, name: Text, evidence: Evidence) -> Bool {
 
 spec fn is_range_of(panel: Panel, name: Text, side: Side, range: Range) -> Bool {
   Tally { totals, open } = panel.tallies.get((name, side)) else return false
-  log_threshold = shared_log_threshold(panel.error_probability, panel.metrics.size)
+  log_threshold = shared_log_threshold(panel.error_probability, panel.starting_count)
   0.0 <= range.low <= range.high <= 1.0
     and identical(
       range,
@@ -336,7 +372,7 @@ fn Panel.evidence_on(self, metric: Metric) -> Evidence {
 
   claim is_evidence_on(self, metric.name, result) and is_in_order(result)
 
-  log_threshold = shared_log_threshold(@error_probability, @metrics.size)
+  log_threshold = shared_log_threshold(@error_probability, @starting_count)
   candidate = @tallies[(metric.name, :candidate)].plausible_rates(log_threshold)
   baseline = @tallies[(metric.name, :baseline)].plausible_rates(log_threshold)
   Evidence { candidate, baseline, difference: difference_between(candidate, baseline) }
@@ -345,7 +381,7 @@ fn Panel.evidence_on(self, metric: Metric) -> Evidence {
 // Returns a judge's threshold at an equal share of the probability. A standing can be false only if
 // a range has missed, and their chances add up to the whole even if metrics count the same
 // requests.
-fn shared_log_threshold(probability: F64, metric_count: Size) -> F64 {
+fn shared_log_threshold(probability: F64, metric_count: Int) -> F64 {
   share = probability / F64(metric_count)
   if share >= F64.smallest_normal() or share * F64(metric_count) == probability {
     return 2.0.ln() - share.ln()

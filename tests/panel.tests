@@ -1,8 +1,8 @@
-// Worked examples of a panel's settings, reports and verdicts.
+// Worked examples of a panel's settings, reports, verdicts and drops.
 
 import canary {
-  Counts, Entry, Judge, Metric, Panel, PanelError, PanelFault, Range, ReportError, ReportFault,
-  Side, Standing, Verdict,
+  Counts, DropError, DropFault, Entry, Judge, Metric, Panel, PanelError, PanelFault, Range,
+  ReportError, ReportFault, Side, Standing, Verdict,
 }
 
 const errors = Metric { name: "errors", tolerance: 0.01, ceiling: 0.05 }
@@ -323,4 +323,137 @@ test "the largest counts decide limits that are a millionth away, at any error p
   )
   expect panel.verdict() == verdict
   expect panel.findings().all(found => found.comparison == standing and found.ceiling == standing)
+}
+
+// Errors and slow responses have passed, and crashes has had no outcome.
+fn stalled_panel() -> Panel {
+  var panel = usual_panel()
+  panel.report(on_both_sides("errors", 49_000, 1000) + on_both_sides("slow", 47_500, 2500))
+  panel
+}
+
+test "dropping a metric that has no outcomes lets the others promote the release" {
+  var panel = stalled_panel()
+  expect panel.verdict() == :wait
+
+  panel.drop("crashes")
+  expect panel.verdict() == :promote
+  expect panel.metrics == [errors, slow] and panel.error_probability == 0.05
+  expect standings(panel)
+    == [("errors", :promote, :met, some(:met)), ("slow", :promote, :met, none)]
+
+  side = each(Side.all)
+  expect panel.totals("errors", side) == Counts { successes: 49_000, failures: 1000 }
+  expect panel.totals("slow", side) == Counts { successes: 47_500, failures: 2500 }
+}
+
+test "a dropped metric's name is unknown, and the others still take reports" {
+  var panel = stalled_panel()
+  panel.drop("crashes")
+  side = each(Side.all)
+  expect panel.totals("crashes", side) is none and panel.open_requests("crashes", side) is none
+
+  before = copy panel
+  failing = entry("errors", :candidate, 0, 2000, 0)
+  expect panel.report([failing, entry("crashes", side, 1, 0, 0)]) fails ReportError {
+    reason: :unknown_metric,
+    metric: "crashes",
+  }
+
+  expect panel == before and panel.verdict() == :promote
+
+  panel.report([failing])
+  expect panel.verdict() == :roll_back
+  expect standings(panel)[0] == ("errors", :roll_back, :broken, some(:broken))
+}
+
+fn crashing_panel() -> Panel {
+  var panel = usual_panel()
+  panel.report([
+    entry("crashes", :candidate, 19_900, 100, 0),
+    entry("crashes", :baseline, 199_980, 20, 0),
+  ])
+  panel
+}
+
+test "a broken limit rolls a release back until its own metric is dropped" {
+  var panel = crashing_panel()
+  expect panel.verdict() == :roll_back
+
+  panel.drop("slow")
+  expect panel.verdict() == :roll_back
+  expect panel.findings().map(found => found.name) == ["errors", "crashes"]
+
+  panel.drop("crashes")
+  expect panel.verdict() == :wait
+  expect standings(panel) == [("errors", :wait, :undecided, some(:undecided))]
+}
+
+fn refusal_to_drop(edit panel: Panel, name: Text) -> DropError? {
+  panel.drop(name) catch error { return error }
+  none
+}
+
+test "the only metric left can't be dropped, and nor can one that isn't there" {
+  var panel = crashing_panel()
+  panel.drop("slow")
+  panel.drop("crashes")
+
+  before = copy panel
+  (name, reason) = each(
+    ("errors", DropFault.only_metric),
+    ("crashes", DropFault.unknown_metric),
+    ("Errors", DropFault.unknown_metric),
+    ("", DropFault.unknown_metric),
+  )
+  expect refusal_to_drop(edit panel, name) == DropError { reason, metric: name }
+  expect panel == before
+}
+
+test "a refused drop says what's wrong, and gives the name" {
+  (reason, words) = each(
+    (DropFault.unknown_metric, "no metric of that name"),
+    (DropFault.only_metric, "only remaining metric"),
+  )
+  error = DropError { reason, metric: "slow" }
+  expect "{error}".starts_with(`metric "slow": `) and "{error}".contains(words)
+}
+
+test "a drop leaves the other metrics' open requests open" {
+  var panel = stalled_panel()
+  panel.report([entry("slow", :candidate, 0, 0, 5000), entry("crashes", :candidate, 0, 0, 700)])
+  panel.drop("crashes")
+  expect panel.verdict() == :wait
+  expect standings(panel)[1] == ("slow", :wait, :undecided, none)
+  expect panel.open_requests("slow", :candidate) == 5000
+
+  panel.report([entry("slow", :candidate, 4750, 250, 0)])
+  expect panel.verdict() == :promote
+}
+
+test "two metrics can be dropped in either order" {
+  var panel = usual_panel()
+  panel.report(on_both_sides("slow", 47_500, 2500))
+  var other = copy panel
+
+  panel.drop("errors")
+  expect panel.verdict() == :wait
+  expect standings(panel) == [("slow", :promote, :met, none), ("crashes", :wait, :undecided, none)]
+  panel.drop("crashes")
+  expect panel.verdict() == :promote
+
+  other.drop("crashes")
+  other.drop("errors")
+  expect other.findings() == panel.findings() and other == panel
+}
+
+// These outcomes would promote a panel that had started with errors alone.
+test "a dropped metric's share of the probability doesn't go to the others" {
+  var panel = usual_panel()
+  panel.report(on_both_sides("errors", 14_210, 290))
+  before = panel.findings()[0]
+  panel.drop("slow")
+  panel.drop("crashes")
+  expect panel.findings() == [before] and panel.verdict() == :wait
+  expect panel.starting_count == 3
 }
