@@ -48,3 +48,4 @@
 - A limit that no rate could meet, such as a ratio of 0.5 with a tolerance of -0.6, is accepted. It
   can be broken before any outcome.
 - Dropping a name that the panel doesn't have is refused as unknown, even if one metric is left.
+- When I resume, bad settings are refused ahead of a starting count that's too small.

@@ -34,6 +34,15 @@ PanelError is Shown {
   }
 }
 
+// This isn't a case of PanelFault, since a new case would break programs that match on it.
+pub data StartingCountError {}
+
+StartingCountError is Shown {
+  fn text(self) -> Text {
+    "the starting count can't be less than the number of metrics"
+  }
+}
+
 // One line of a report. The batch holds new outcomes, and `open` replaces the last figure for open
 // requests. It has no default, since a figure that was cleared by mistake would void the bound.
 pub data Entry { metric: Text, side: Side, batch: Counts, open: Int }
@@ -189,6 +198,18 @@ pub fn Panel.new(take metrics: List<Metric>, error_probability: F64) -> Panel fa
   if not (0.0 < error_probability < 1.0) { fail PanelError { reason: :bad_error_probability } }
   starting_count = metrics.size
   Panel { metrics, error_probability, starting_count, tallies }
+}
+
+// Makes a panel from another's saved fields, ready for a report of its totals and figures. After a
+// drop, `Panel.new` won't do, since it would give the dropped metric's share to the others.
+pub fn Panel.resume(
+  take metrics: List<Metric>,
+  error_probability: F64,
+  starting_count: Int,
+) -> Panel fails PanelError | StartingCountError {
+  panel = Panel(metrics, error_probability)
+  if starting_count < panel.metrics.size { fail StartingCountError {} }
+  Panel { ..panel, starting_count }
 }
 
 // Returns all that has been reported for one side of a metric, or none if there's no such metric.

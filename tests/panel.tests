@@ -2,7 +2,7 @@
 
 import canary {
   Counts, DropError, DropFault, Entry, Judge, Metric, Panel, PanelError, PanelFault, Range,
-  ReportError, ReportFault, Side, Standing, Verdict,
+  ReportError, ReportFault, Side, Standing, StartingCountError, Verdict,
 }
 
 const errors = Metric { name: "errors", tolerance: 0.01, ceiling: 0.05 }
@@ -211,7 +211,7 @@ test "a release is promoted only once every metric is" {
 }
 
 fn resumed(panel: Panel) -> Panel {
-  var next = Panel(panel.metrics, panel.error_probability)
+  var next = Panel.resume(panel.metrics, panel.error_probability, panel.starting_count)
   next.report(panel.metrics.flat_map(metric => Side.all.map(side => Entry {
     metric: metric.name,
     side,
@@ -456,4 +456,34 @@ test "a dropped metric's share of the probability doesn't go to the others" {
   panel.drop("crashes")
   expect panel.findings() == [before] and panel.verdict() == :wait
   expect panel.starting_count == 3
+}
+
+test "a panel that's resumed after a drop is the same panel, and can drop again" {
+  var panel = usual_panel(each(5e-324, 0.05))
+  panel.report(on_both_sides("errors", 14_210, 290) + [entry("slow", :baseline, 7, 1, 30)])
+  for name in ["crashes", "slow"] {
+    var next = resumed(panel)
+    next.drop(name)
+    panel.drop(name)
+    expect next == panel and resumed(panel) == panel
+    expect resumed(panel).findings() == panel.findings()
+  }
+}
+
+test "a panel that has had no drop can still be resumed as a new one" {
+  panel = usual_panel()
+  expect resumed(panel) == Panel(panel.metrics, panel.error_probability)
+}
+
+test "resuming checks the settings, and then that the starting count covers the metrics" {
+  expect Panel.resume([errors, slow], 0.05, each(2, 3, Int.max_value())) succeeds
+
+  too_few = each(Int.min_value(), 0, 1)
+  expect Panel.resume([errors, slow], 0.05, too_few) fails StartingCountError {}
+  expect Panel.resume([slow, slow], 0.05, too_few) fails PanelError {
+    reason: :repeated_name,
+    metric: some("slow"),
+  }
+
+  expect "{StartingCountError {}}".contains("less than the number of metrics")
 }
