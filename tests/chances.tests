@@ -221,21 +221,42 @@ fn has_decided_a_limit(panel: Panel) -> Bool {
   panel.findings().any(found => found.comparison != :undecided or found.ceiling != :undecided)
 }
 
+// Returns the panel once its first metric's candidate has had these outcomes.
+fn with_batch(panel: Panel, batch: Counts) -> Panel {
+  var next = copy panel
+  next.report([Entry { metric: "0", side: :candidate, batch, open: 0 }]) catch _ {
+    panic("the totals are small")
+  }
+
+  next
+}
+
 // These shares add up to the error probability, however the metrics depend on each other.
 test "the chance that one side of a metric ever brings a false standing is within its share" {
   metric_count = each(1, 3, 8)
   probability = each(0.01, 0.5)
   panel = panel_at_its_limits(metric_count, probability)
+  chance = chance_of_ever(0.125, 100, batch => has_decided_a_limit(with_batch(panel, batch)))
+  share = probability / F64(2 * metric_count)
+  expect share / 10.0 <= chance <= share
+}
+
+// The operator looks after each outcome, and drops as many of the other metrics as it takes to get
+// a standing. They could do so for any of the eight, so each has to stay within its first share.
+test "dropping metrics after looking can't take the chance of a false standing past its share" {
+  probability = each(0.01, 0.5)
+  panel = panel_at_its_limits(8, probability)
   chance = chance_of_ever(0.125, 100, batch => {
-    var next = copy panel
-    next.report([Entry { metric: "0", side: :candidate, batch, open: 0 }]) catch _ {
-      panic("the totals are small")
+    var next = with_batch(panel, batch)
+    for other in 1..8 {
+      next.drop("{other}") catch _ { panic("it's one of several") }
+      if has_decided_a_limit(next) { return true }
     }
 
-    has_decided_a_limit(next)
+    false
   })
 
-  share = probability / F64(2 * metric_count)
+  share = probability / 16.0
   expect share / 10.0 <= chance <= share
 }
 

@@ -75,19 +75,29 @@ fn Trial.exact_range(self, entry: Entry) -> ExactRange {
   ExactRange.in_panel(entry.batch.successes, entry.batch.failures, @probability, @metric_count)
 }
 
+fn Trial.expect_right_ranges(self, evidence: Evidence) {
+  for (entry, range) in [(@candidate, evidence.candidate), (@baseline, evidence.baseline)] {
+    all_succeed = @exact_range(ended(entry, 0))
+    all_fail = @exact_range(ended(entry, entry.open))
+    expect_just_around(all_succeed, all_fail, range.low, range.high)
+  }
+}
+
 test "a metric's ranges are right for its share of the probability, however tiny" (seed: Int) {
   var rng = random.new(seed)
   for _ in 0..10 {
     trial = random_trial(edit rng)
-    evidence = trial.finding(watched).evidence
-    for (entry, range) in [
-      (trial.candidate, evidence.candidate),
-      (trial.baseline, evidence.baseline),
-    ] {
-      all_succeed = trial.exact_range(ended(entry, 0))
-      all_fail = trial.exact_range(ended(entry, entry.open))
-      expect_just_around(all_succeed, all_fail, range.low, range.high)
-    }
+    trial.expect_right_ranges(trial.finding(watched).evidence)
+  }
+}
+
+test "a resumed metric's ranges are right, however many others had been dropped" (seed: Int) {
+  var rng = random.new(seed)
+  for _ in 0..10 {
+    trial = Trial { ..random_trial(edit rng), metric_count: 1 + random_count(edit rng) }
+    var panel = Panel.resume([watched], trial.probability, trial.metric_count)
+    panel.report([trial.candidate, trial.baseline])
+    trial.expect_right_ranges(panel.findings()[0].evidence)
   }
 }
 

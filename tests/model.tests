@@ -2,7 +2,8 @@
 // about each metric.
 
 import canary {
-  Counts, Entry, Evidence, Finding, Judge, Metric, Panel, ReportError, Side, Standing, Verdict,
+  Counts, DropError, Entry, Evidence, Finding, Judge, Metric, Panel, ReportError, Side, Standing,
+  Verdict,
 }
 import random
 
@@ -12,9 +13,9 @@ const metrics: List<Metric> = [
   Metric { name: "crashes", tolerance: 0.0001, ratio: 2.0 },
 ]
 
-fn refusal_by_hand(report: [Entry]) -> ReportError? {
+fn refusal_by_hand(listed: [Metric], report: [Entry]) -> ReportError? {
   for at, Entry { metric, side, batch, open } in report {
-    if not metrics.any(known => known.name == metric) {
+    if not listed.any(known => known.name == metric) {
       return ReportError { reason: :unknown_metric, metric }
     }
 
@@ -86,22 +87,64 @@ fn shuffled<T: Copy + Owned>(edit rng: random.Rng, take items: List<T>) -> List<
   items
 }
 
+fn report_to_both(
+  edit rng: random.Rng,
+  edit panel: Panel,
+  listed: [Metric],
+  edit accepted: List<Entry>,
+) {
+  report = List.filled_by(rng.below(5), _ => random_entry(edit rng))
+  if refusal_by_hand(listed, report) is some(refusal) {
+    expect panel.report(report) fails ReportError { .. }
+    panel.report(report) catch error { expect error == refusal }
+  } else {
+    panel.report(shuffled(edit rng, report))
+    accepted += report
+  }
+}
+
+fn expect_agreement(panel: Panel, listed: [Metric], accepted: [Entry]) {
+  findings = listed.map(metric => finding_by_hand(metric, accepted))
+  expect panel.findings() == findings
+  expect panel.verdict() == verdict_by_hand(findings)
+}
+
 test "a panel agrees with judges, in whatever order it's given metrics and entries" (seed: Int) {
   var rng = random.new(seed), accepted = List<Entry>()
   listed = shuffled(edit rng, metrics)
   var panel = Panel(listed, 0.05)
   for _ in 0..30 {
-    report = List.filled_by(rng.below(5), _ => random_entry(edit rng))
-    if refusal_by_hand(report) is some(refusal) {
-      expect panel.report(report) fails ReportError { .. }
-      panel.report(report) catch error { expect error == refusal }
+    report_to_both(edit rng, edit panel, listed, edit accepted)
+    expect_agreement(panel, listed, accepted)
+  }
+}
+
+fn drop_refusal_by_hand(listed: [Metric], name: Text) -> DropError? {
+  names = listed.map(metric => metric.name)
+  if names == [name] { return DropError { reason: :only_metric, metric: name } }
+  if names.has(name) { none } else { DropError { reason: :unknown_metric, metric: name } }
+}
+
+// By hand, a drop is to stop asking one judge. The others keep their third of the probability.
+test "a panel agrees with the judges that are left, whenever metrics are dropped" (seed: Int) {
+  var rng = random.new(seed), accepted = List<Entry>()
+  var listed = shuffled(edit rng, metrics)
+  var panel = Panel(listed, 0.05)
+  for _ in 0..40 {
+    if rng.chance(0.15) {
+      name: Text = ["errors", "slow", "crashes", "Errors"][rng.below(4)]
+      if drop_refusal_by_hand(listed, name) is some(refusal) {
+        expect panel.drop(name) fails DropError { .. }
+        panel.drop(name) catch error { expect error == refusal }
+      } else {
+        panel.drop(name)
+        listed.retain(metric => metric.name != name)
+      }
     } else {
-      panel.report(shuffled(edit rng, report))
-      accepted += report
+      report_to_both(edit rng, edit panel, listed, edit accepted)
     }
 
-    findings = listed.map(metric => finding_by_hand(metric, accepted))
-    expect panel.findings() == findings
-    expect panel.verdict() == verdict_by_hand(findings)
+    expect panel.metrics == listed
+    expect_agreement(panel, listed, accepted)
   }
 }
