@@ -207,6 +207,16 @@ pub fn Panel.resume(
   error_probability: F64,
   starting_count: Int,
 ) -> Panel fails PanelError | StartingCountError {
+  claim succeeds
+    == (are_valid_settings(old metrics, error_probability) and starting_count >= (old metrics).size)
+
+  claim if succeeds {
+    identical(result.metrics, old metrics)
+      and result.error_probability == error_probability
+      and result.starting_count == starting_count
+      and every _, tally in result.tallies { tally.totals == Counts {} and tally.open == 0 }
+  }
+
   panel = Panel(metrics, error_probability)
   if starting_count < panel.metrics.size { fail StartingCountError {} }
   Panel { ..panel, starting_count }
@@ -306,6 +316,31 @@ spec fn is_entered(entry: Entry, before: Tallies, after: Tallies) -> Bool {
 // share of the probability goes unused. If the others got it, someone who looked first could keep
 // whichever metric had been luckiest, and judge that one as if it had been the only one.
 pub fn Panel.drop(edit self, name: Text) fails DropError {
+  spec before = old @metrics
+  spec is_known = any metric in before { metric.name == name }
+
+  claim succeeds == (is_known and before.size > 1)
+  claim if fails error {
+    error.metric == name and error.reason == if is_known { :only_metric } else { :unknown_metric }
+  }
+
+  claim if fails { identical(self, old self) }
+  claim if succeeds {
+    any gone, metric in before {
+      metric.name == name and identical(@metrics, before[..gone] + before[gone + 1..])
+    }
+  }
+
+  claim if succeeds {
+    every metric in @metrics { metric.name != name }
+  }
+
+  claim every key: (Text, Side) {
+    @tallies.get(key) == if succeeds and key.0 == name { none } else { (old @tallies).get(key) }
+  }
+
+  claim identical(self, Panel { ..old self, metrics: @metrics, tallies: @tallies })
+
   at = @metrics.find_where(metric => metric.name == name)
     else fail DropError { reason: :unknown_metric, metric: name }
   if @metrics.size == 1 { fail DropError { reason: :only_metric, metric: name } }

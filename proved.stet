@@ -163,7 +163,7 @@ spec fn has_same_requests(panel: Panel, name: Text, judge: Judge) -> Bool {
 // A tinier share may have lost digits, so no judge can be given it. Those are left to the tests.
 pub proof fn a_metric_has_a_judges_evidence_at_its_share(panel: Panel, at: Int, judge: Judge) {
   require 0 <= at < panel.metrics.size, has_same_requests(panel, panel.metrics[at].name, judge)
-  require judge.error_probability == panel.error_probability / F64(panel.metrics.size)
+  require judge.error_probability == panel.error_probability / F64(panel.starting_count)
   require judge.error_probability >= 2.3e-308
 
   claim panel.findings()[at].evidence == judge.evidence()
@@ -172,14 +172,14 @@ pub proof fn a_metric_has_a_judges_evidence_at_its_share(panel: Panel, at: Int, 
 pub proof fn a_panel_of_one_tolerance_is_a_judge(panel: Panel, judge: Judge) {
   spec metric = panel.metrics[0]
 
-  require panel.metrics.size == 1, metric.ratio == 1.0, metric.ceiling is none
+  require panel.starting_count == 1, metric.ratio == 1.0, metric.ceiling is none
   require metric.tolerance == judge.tolerance, panel.error_probability == judge.error_probability
   require has_same_requests(panel, metric.name, judge)
 
   claim panel.findings()[0].evidence == judge.evidence()
   claim panel.verdict() == judge.verdict()
 
-  one_share_is_the_whole(panel.error_probability, panel.metrics.size)
+  one_share_is_the_whole(panel.error_probability, panel.starting_count)
 }
 
 proof fn one_share_is_the_whole(probability: F64, count: Int) {
@@ -242,7 +242,7 @@ spec fn has_same_reports(a: Panel, b: Panel) -> Bool {
 
 pub proof fn the_order_of_metrics_changes_nothing(a: Panel, b: Panel) {
   require identical(a.error_probability, b.error_probability), has_same_reports(a, b)
-  require a.metrics.size == b.metrics.size, has_metrics_of(a, b), has_metrics_of(b, a)
+  require a.starting_count == b.starting_count, has_metrics_of(a, b), has_metrics_of(b, a)
 
   claim a.verdict() == b.verdict()
 
@@ -265,7 +265,7 @@ spec fn has_metrics_of(a: Panel, b: Panel) -> Bool {
 
 pub proof fn a_finding_ignores_its_place(a: Panel, b: Panel, i: Int, j: Int) {
   require identical(a.error_probability, b.error_probability), has_same_reports(a, b)
-  require a.metrics.size == b.metrics.size, 0 <= i < a.metrics.size, 0 <= j < b.metrics.size
+  require a.starting_count == b.starting_count, 0 <= i < a.metrics.size, 0 <= j < b.metrics.size
   require identical(a.metrics[i], b.metrics[j])
 
   claim a.findings()[i] == b.findings()[j]
