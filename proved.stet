@@ -1,6 +1,6 @@
 // Laws about several calls of a judge or a panel. They call it as a user would.
 
-import ./canary { Counts, Entry, Judge, Metric, Panel, Range, Side }
+import ./canary { Counts, Entry, Judge, Metric, Panel, Range, Side, Verdict }
 import ./stats/sequence
 
 // Two batches leave a judge just as their sum does, so by repeating this, any number do.
@@ -232,11 +232,13 @@ spec fn is_surely_over(metric: Metric, candidate: F64, baseline: F64) -> Bool {
 }
 
 spec fn has_same_reports(a: Panel, b: Panel) -> Bool {
-  every name: Text {
-    every side: Side {
-      a.totals(name, side) == b.totals(name, side)
-        and a.open_requests(name, side) == b.open_requests(name, side)
-    }
+  every name: Text { has_same_reports_on(a, b, name) }
+}
+
+spec fn has_same_reports_on(a: Panel, b: Panel, name: Text) -> Bool {
+  every side: Side {
+    a.totals(name, side) == b.totals(name, side)
+      and a.open_requests(name, side) == b.open_requests(name, side)
   }
 }
 
@@ -264,9 +266,9 @@ spec fn has_metrics_of(a: Panel, b: Panel) -> Bool {
 }
 
 pub proof fn a_finding_ignores_its_place(a: Panel, b: Panel, i: Int, j: Int) {
-  require identical(a.error_probability, b.error_probability), has_same_reports(a, b)
+  require identical(a.error_probability, b.error_probability)
   require a.starting_count == b.starting_count, 0 <= i < a.metrics.size, 0 <= j < b.metrics.size
-  require identical(a.metrics[i], b.metrics[j])
+  require identical(a.metrics[i], b.metrics[j]), has_same_reports_on(a, b, a.metrics[i].name)
 
   claim a.findings()[i] == b.findings()[j]
 
@@ -319,4 +321,57 @@ pub proof fn a_flawless_baseline_needs_a_positive_tolerance(panel: Panel, at: In
 
   prove panel.findings()[at].evidence.baseline.low == 0.0
   prove panel.findings()[at].comparison != :met
+}
+
+// A drop loses nothing of another metric's, and gives it no standing that it didn't have. So no
+// choice of what to drop, however well informed, can bring about a false one.
+pub fn a_drop_leaves_the_other_metrics_alone(panel: Panel, gone: Int) -> Panel {
+  require 0 <= gone < panel.metrics.size, panel.metrics.size > 1
+
+  spec name = panel.metrics[gone].name
+
+  claim never panics
+  claim succeeds and every side: Side {
+    result.totals(name, side) is none and result.open_requests(name, side) is none
+  }
+
+  claim succeeds
+    and every other: Text { other == name or has_same_reports_on(result, panel, other) }
+  claim succeeds and result.metrics.size == panel.metrics.size - 1
+  claim succeeds and every at in 0..result.metrics.size {
+    result.findings()[at] == panel.findings()[if at < gone { at } else { at + 1 }]
+  }
+
+  var after = copy panel
+  after.drop(panel.metrics[gone].name)
+  prove every at in 0..after.metrics.size {
+    after.findings()[at] == panel.findings()[if at < gone { at } else { at + 1 }]
+  } by {
+    a_finding_ignores_its_place(after, panel, at, if at < gone { at } else { at + 1 })
+  }
+
+  after
+}
+
+// Whatever the dropped metric's standings were, the verdict is what the others' come to.
+pub fn a_dropped_metric_has_no_say(panel: Panel, gone: Int) -> Verdict {
+  require 0 <= gone < panel.metrics.size, panel.metrics.size > 1
+
+  claim never panics
+  claim succeeds
+    and (result == :promote) == every at in 0..panel.metrics.size {
+      at == gone or panel.findings()[at].verdict == :promote
+    }
+
+  claim succeeds
+    and (result == :roll_back) == any at in 0..panel.metrics.size {
+      at != gone and panel.findings()[at].verdict == :roll_back
+    }
+
+  after = a_drop_leaves_the_other_metrics_alone(panel, gone)
+  prove every at in 0..panel.metrics.size {
+    at == gone or panel.findings()[at] == after.findings()[if at < gone { at } else { at - 1 }]
+  }
+
+  after.verdict()
 }
