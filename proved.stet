@@ -272,11 +272,6 @@ pub proof fn a_finding_ignores_its_place(a: Panel, b: Panel, i: Int, j: Int) {
 
   claim a.findings()[i] == b.findings()[j]
 
-  name = a.metrics[i].name
-  prove a.totals(name, :candidate) == b.totals(name, :candidate)
-    and a.open_requests(name, :candidate) == b.open_requests(name, :candidate)
-  prove a.totals(name, :baseline) == b.totals(name, :baseline)
-    and a.open_requests(name, :baseline) == b.open_requests(name, :baseline)
   prove identical(a.findings()[i].evidence.candidate, b.findings()[j].evidence.candidate)
   prove identical(a.findings()[i].evidence.baseline, b.findings()[j].evidence.baseline)
   prove a.findings()[i].evidence == b.findings()[j].evidence
