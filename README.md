@@ -100,11 +100,14 @@ fn main() {
 |-|-|
 | `Panel(metrics, error_probability)` | Starts a panel. The probability and the tolerances are accepted as a judge's are. It fails if there's no metric, a name is empty or repeated, a ratio isn't finite and above 0, or a ceiling isn't strictly between 0 and 1. Names are compared exactly. Its `PanelError` has a `reason`, and the first `metric` at fault, if any. |
 | `report(entries)` | Adds each entry's batch, and replaces its side's figure. What's left out keeps its totals and figure. The whole report is refused for an unknown name, the same metric and side twice, a negative number, or new totals and a new figure that together pass 2^63 - 1. Its `ReportError` has a `reason`, and the `metric` of the first entry at fault. |
+| `drop(name)` | [Drops a metric](#dropping-a-metric) for good. It fails, and changes nothing, if the panel has no metric of exactly that name, or if it's the only one left. Its `DropError` has the `reason`, `:unknown_metric` or `:only_metric`, and the name that you gave as `metric`. |
 | `verdict()` | Returns `:roll_back` if any limit is broken, `:promote` if all are met, and otherwise `:wait`. Each metric takes about as long as a judge does. |
 | `findings()` | Lists each metric's `name`, `verdict` and `evidence` in your order, with the standings of its `comparison` and its `ceiling`. A standing is `:met`, `:broken` or `:undecided`, and `ceiling` is none if the metric has none. |
-| `totals(metric, side)`, `open_requests(metric, side)` | Return what has been reported, or none for an unknown name. To resume, make a panel from the saved fields `metrics` and `error_probability`, and report the saved totals and figures. |
+| `totals(metric, side)`, `open_requests(metric, side)` | Return what has been reported, or none for an unknown name. |
+| `Panel.resume(metrics, error_probability, starting_count)` | Makes a panel from the three saved fields of those names. Then report the saved totals and figures to it. It checks the settings as `Panel` does, and fails with `StartingCountError` if the count is less than the number of metrics. |
 
-With k metrics, each one's evidence is what a judge would give at one kth of the probability.
+If a panel starts with k metrics, each one's evidence is what a judge would give at one kth of the
+probability. That k is its `starting_count`.
 - **The comparison** is met if the candidate's whole range is below ratio × the baseline's low end +
   tolerance, and broken if it's wholly above ratio × the baseline's high end + tolerance. The ratio
   is 1 unless you give one.
@@ -115,6 +118,38 @@ With k metrics, each one's evidence is what a judge would give at one kth of the
 **A ratio needs a positive tolerance to pass against a baseline that has never failed.** That
 baseline's range starts at 0, and any ratio times 0 is 0. So at a tolerance of 0, even a flawless
 candidate waits for as long as the baseline is flawless too.
+
+### Dropping a metric
+If a metric turns out to be of no use, drop it, at any moment. The release is then judged on the
+others, which keep their order, limits, totals and figures. The dropped name is like any other
+unknown one, so leave it out of later reports, or they'll be refused whole.
+
+```stet
+import acme/canary { Counts, Entry, Metric, Panel }
+
+fn main() {
+  errors = Metric { name: "errors", tolerance: 0.01 }
+  crashes = Metric { name: "crashes", tolerance: 0.0001, ratio: 2.0 }
+  var panel = Panel([errors, crashes], error_probability: 0.05)
+
+  batch = Counts { successes: 49_000, failures: 1000 }
+  panel.report([
+    Entry { metric: "errors", side: :candidate, batch, open: 0 },
+    Entry { metric: "errors", side: :baseline, batch, open: 0 },
+  ])
+  Console.print("{panel.verdict()}")  // This prints wait, since the crash reporter is off.
+
+  panel.drop("crashes")
+  Console.print("{panel.verdict()}")  // This prints promote.
+}
+```
+
+- **The other metrics' evidence doesn't change.** The dropped metric's share of the probability goes
+  unused, which is why the bound holds even if you choose what to drop after looking.
+- **After a drop, resume with `Panel.resume` and the saved `starting_count`.** A new `Panel` of the
+  remaining metrics would share the whole probability among them, and the bound would be lost.
+- **A verdict says nothing of a dropped metric.** Dropping one whose limit is broken can turn a roll
+  back into a promotion.
 
 ## How it works
 Each rate has a confidence sequence, made from a beta-binomial mixture with Jeffreys' prior. A rate
@@ -185,14 +220,20 @@ Proved of a panel, for every input:
 - Settings and reports are refused exactly as the table says, with the reason and the first metric
   at fault. A refused report changes nothing. An accepted one adds each batch once, replaces those
   sides' figures, and leaves the rest alone. No call panics.
+- A drop is refused exactly as the table says, with the reason and the name, and then changes
+  nothing. An accepted one removes just that metric, with its totals and figures. The others keep
+  their order, limits, totals, figures and findings, and the verdict is what those findings come to.
+- A resumed panel has the settings and the starting count that it was given, and no outcomes or open
+  requests. It's refused only for bad settings or too small a count.
 - A release, like each metric, is promoted exactly when every limit is met, and rolled back exactly
   when any is broken. The order of the metrics affects neither the verdict nor a metric's finding,
   and the order of the entries affects neither the totals and figures nor whether they're accepted.
 - Each standing follows from its metric's evidence by the rules above, as they're worked out in
   floats. While a metric's true rates are inside its ranges, its standings can't be false.
-- A metric's evidence depends only on its own totals and figures, the probability and the number of
-  metrics. It's exactly a judge's at one kth of the probability, if that's at least 2.3e-308.
-- A panel of one metric, with ratio 1 and no ceiling, gives exactly a judge's evidence and verdict.
+- A metric's evidence depends only on its own totals and figures, the probability and the starting
+  count. It's exactly a judge's at one kth of the probability, if that's at least 2.3e-308.
+- A panel that starts with one metric, with ratio 1 and no ceiling, gives exactly a judge's evidence
+  and verdict.
 - A release isn't promoted while a metric has a ceiling and a candidate that has never succeeded, or
   has no positive tolerance and a baseline that has never failed.
 
@@ -201,10 +242,11 @@ A panel's **bound on false verdicts and standings is only tested** too, and so a
 - At the closest tolerances, and ratios of every size, comparisons are checked in exact arithmetic.
   The closest comparisons and ceilings stand after drawn endings of the open requests.
 - For a candidate that's right at a metric's limits, the chance of a false standing is added up over
-  every run of 100 outcomes, and is within its share. Eight metrics that count the same requests are
-  simulated.
-- Drawn reports give the findings and verdicts of judges that are combined by hand. Resuming from
-  one report is tried on examples, and so is deciding close limits at the largest counts.
+  every run of 100 outcomes, and is within its share, even if the other metrics are dropped after
+  looking. Eight metrics that count the same requests are simulated.
+- Drawn reports and drops give the findings and verdicts of judges that are combined by hand.
+  Resuming from one report, with or without a drop, is tried on examples, and so is deciding close
+  limits at the largest counts.
 
 Only the settings, the names, each batch's counts and each figure are checked at run time. Nothing
 checks that outcomes are independent, that every open request is reported, or that the rates hold
