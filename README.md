@@ -165,20 +165,29 @@ started, whichever way they end, and that one misses no more often than before. 
 10^14 failures or more is moved out by a further 1e-14 of itself, so that rounding can't spoil this.
 
 ## What's proved, and what's tested
-Proved, for every input:
+**The bound on false verdicts and standings is only tested.** It's proved that they can't be false
+while the true rates are inside their ranges, but not how seldom a range misses, since the proofs
+stop at the logarithms. It's also only tested that a rate's range covers the one that exact
+arithmetic would give, that a verdict stands once the open requests have ended, and that a verdict
+ever comes. For a judge and a panel alike, these rest on the argument above and the tests below.
+
+Proved of a judge, for every input:
 - The verdict is promote exactly when the range for the difference is below the tolerance, and roll
   back exactly when it's above. Before any outcome, it's wait, however many requests are open.
 - While both true rates are inside their ranges, the range for the difference can't miss, even by a
   rounding, and a verdict can't be false. Each of its ends is within about 1e-15 of where those two
   ranges put it.
-- Both rates' ranges are made the same way, from that side's own totals and figure, and the
-  threshold `2 / error_probability`. Nothing else affects them, and a judge that's resumed from the
-  settings, totals and figures gives the same evidence.
+- Both sides' ranges are made the same way, and each depends only on the error probability and that
+  side's own totals and figure. A judge that's resumed from the settings, totals and figures gives
+  the same evidence.
 - A side's range starts where it would if its open requests were successes, and ends where it would
   if they were failures. That's exact with none open, or while failures and open requests together
   are under 10^14. Otherwise it's at most 1.2e-14 wider at each end.
-- Whichever way the open requests end, a side's range already holds the share of its requests that
-  will then have failed.
+- A side's range holds its observed failure rate: the share of its requests that will have failed
+  once the open ones end, whichever way they do.
+- With none open, each end of a rate's range reaches 0, 1 or a rate that the computed evidence rules
+  out. Apart from the margins for rounding, the range is no wider than it needs to be to hold the
+  observed rate and those that aren't ruled out.
 - A candidate that has never failed isn't rolled back, unless the tolerance is negative. One that
   has never succeeded isn't promoted, unless the tolerance is positive.
 - A batch adds exactly its counts to its own side, and a figure replaces just its own side's.
@@ -188,15 +197,7 @@ Proved, for every input:
   fits beside both the old figure and the new.
 - No call panics. Each rate's range lies within 0 to 1, with its ends in order and never NaN.
 
-Proved of the evidence as it's computed with no requests open, whether or not that's accurate:
-- A rate's range holds the observed rate. On each side it runs to 0 or 1, or at least as far as a
-  rate that's ruled out with a margin.
-- Neither end lies more than 2e-14 beyond the observed rate, or beyond one that isn't ruled out with
-  that margin.
-
-The proofs stop at the logarithms. So **the bound on false verdicts isn't proved**, and nor is it
-that a rate's range covers the exact one, that a verdict stands once the open requests have ended,
-or that a verdict ever comes. Those rest on the argument above, and on these tests:
+Tested of a judge:
 - The mixture is compared with a plain version.
 - Both rates' ranges are compared with an exact model in big integers, at up to 2^63 - 1 outcomes,
   and at error probabilities from 5e-324 to just under 1. Each has to cover the exact range, and be
@@ -231,13 +232,19 @@ Proved of a panel, for every input:
 - Each standing follows from its metric's evidence by the rules above, as they're worked out in
   floats. While a metric's true rates are inside its ranges, its standings can't be false.
 - A metric's evidence depends only on its own totals and figures, the probability and the starting
-  count. It's exactly a judge's at one kth of the probability, if that's at least 2.3e-308.
+  count. It's exactly a judge's at the probability divided by that count, if that share is at least
+  2.3e-308.
 - A panel that starts with one metric, with ratio 1 and no ceiling, gives exactly a judge's evidence
   and verdict.
 - A release isn't promoted while a metric has a ceiling and a candidate that has never succeeded, or
   has no positive tolerance and a baseline that has never failed.
 
-A panel's **bound on false verdicts and standings is only tested** too, and so are these other jobs:
+**Two of a judge's rules don't carry over to a metric with a ratio.** Even at a tolerance of 0, a
+candidate that's untried or always fails can be promoted, if ratio × the baseline's rate is above 1.
+A ceiling prevents that. And a limit that no rate could meet can roll a release back before any
+outcome.
+
+Tested of a panel:
 - Its ranges are compared with the exact model, at any counts and at probabilities down to 5e-324.
 - At the closest tolerances, and ratios of every size, comparisons are checked in exact arithmetic.
   The closest comparisons and ceilings stand after drawn endings of the open requests.
