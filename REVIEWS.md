@@ -39,3 +39,50 @@ another is given.
    ticket asks.
 6. **Limits that can't be met are accepted.** Ratio 0.5 with tolerance -0.6 is roll back before any
    outcome. Ratio 2 with tolerance 0 still waits after 10^15 successes and no failure on each side.
+
+## 2027-01-06, at 18cede3: no wrong answer, but the package can't be published
+The last review checked the arithmetic, so I looked at shipping the package, and at living with it.
+- **Shipping:** `stet release`, `stet publish` and `stet add`, and then `stet prove deps` and a
+  release of the program that added it. See the bug, and point 3.
+- **Other targets:** 6,000 ranges, through a wrapper built for Python, JavaScript and Wasm. The
+  three agreed to the last bit, and no range was too narrow by a check in 70 digits.
+- **Long runs:** I added up the chance that a range ever misses over every run of 500,000 outcomes,
+  at rates from 0.00001 to 0.999 and probabilities of 0.9, 0.05 and 0.000001. It came to at most 88%
+  of that side's share.
+- **Restarts:** 5,000 panels, with drops, tiny settings and names that hold quotes or newlines, were
+  saved as JSON and resumed. All came back equal. No save that was cut short loaded.
+- **Sharing:** eight tasks reported to one panel while each tried to drop the same metric. One drop
+  succeeded, each accepted report counted once, and an earlier copy of the panel didn't change.
+- **Time:** dropping 30,000 metrics one by one took 1.5 seconds. A verdict took at most about 10
+  microseconds, even at the extreme counts and probabilities.
+
+### Bug: publishing fails, and a user can't confirm the proofs
+- **Input:** in a fresh clone, run `stet publish SOME_FOLDER canary 1`. Or add the package to a new
+  program as README.md says, and run `stet prove deps`, as `stet add` then suggests.
+- **Right answer:** both pass. SPEC.md asks for a package that other programs import, and README.md
+  tells their authors that its rules are proved.
+- **What happened:** both fail, each time, with "claims can't all be proved here" and
+  "proved.stet:318: not proved yet". Publishing writes nothing. `stet prove`, with or without
+  `--thorough`, and `stet release` pass in the clone, so the gate doesn't show it. Adding the
+  package by its folder still works, and no verdict is affected.
+
+### For the owner to decide
+The last review's six points stand. README.md warns of the first two here, but not of how much they
+matter. The probability is 0.05 and the tolerance 0.01.
+1. **Ramping up a canary while the rates drift can promote a bad release almost every time.** Of
+   1,000 requests a minute, the candidate gets 10 for half an hour, and then 500. The baseline fails
+   5% of the time in that half hour and then 1%, and the candidate is always 2 points worse. It was
+   promoted in 998 of 1,000 rollouts. With an even split throughout, or a steady 1%, all 1,000 were
+   rolled back. With the drift reversed, a candidate that's no worse was always rolled back. The
+   spec assumes steady rates, but a ramp is the usual way to run a canary. Should README.md say to
+   give the baseline the same share of traffic as the candidate?
+2. **Running totals are taken for new outcomes, without warning.** Many monitors give only totals,
+   and no call takes them. With 100 outcomes a side each minute for four hours, a candidate at 3.2%
+   against 2% was falsely promoted in 119 of 1,000 rollouts when totals were passed as batches, and
+   in none with true batches. Should there be a call that takes totals?
+3. **A program that says `must not panic` can't be released with this package.** One that just makes
+   a judge, records a batch and asks for the verdict is refused, because `record` and `verdict` "may
+   panic". So is a panel's `report` or `verdict`. README.md says that no call panics, and I saw none
+   do so. The judge's program passes `stet prove` if it's moved into this package's examples/, and
+   is released if it says `must only panic explicitly`, so this may be a limit of Stet's. It's
+   separate from the bug above. Should such programs be supported?
