@@ -39,6 +39,7 @@
 14. A drop loses nothing that I reported for another metric, and a refused drop changes nothing.
 15. What I can read back from a panel is enough to resume it with the same answers, even after a
     drop.
+16. I can confirm all that's called proved from just what I get when I add the package.
 
 ## Other rules
 - A true difference that equals the tolerance makes either verdict false, and rule 1 covers that.

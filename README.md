@@ -171,6 +171,9 @@ stop at the logarithms. It's also only tested that a rate's range covers the one
 arithmetic would give, that a verdict stands once the open requests have ended, and that a verdict
 ever comes. For a judge and a panel alike, these rest on the argument above and the tests below.
 
+To confirm the proofs yourself, run `stet prove deps` in a program that has added the package. It
+takes a minute or two.
+
 Proved of a judge, for every input:
 - The verdict is promote exactly when the range for the difference is below the tolerance, and roll
   back exactly when it's above. Before any outcome, it's wait, however many requests are open.

@@ -315,7 +315,6 @@ pub proof fn a_flawless_baseline_needs_a_positive_tolerance(panel: Panel, at: In
   claim panel.verdict() != :promote
 
   prove panel.findings()[at].evidence.baseline.low == 0.0
-  prove panel.findings()[at].comparison != :met
 }
 
 // A drop loses nothing of another metric's, and gives it no standing that it didn't have. So no

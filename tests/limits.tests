@@ -3,7 +3,7 @@
 
 import canary { Counts, Entry, Evidence, Finding, Judge, Metric, Panel, Side, Standing }
 import random
-import /stats/exact { ExactRange, compare_with_limit, expect_just_around }
+import ../stats/exact { ExactRange, compare_with_limit, expect_just_around }
 
 // A report on one metric, for a panel that has so many in all.
 data Trial { candidate: Entry, baseline: Entry, probability: F64, metric_count: Int }

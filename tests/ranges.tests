@@ -3,7 +3,7 @@
 import canary { Counts, Evidence, Judge, Side }
 import math
 import random
-import /stats/exact { ExactRange, expect_just_around }
+import ../stats/exact { ExactRange, expect_just_around }
 
 // These run from the smallest that a judge accepts to the largest.
 const probabilities = [5e-324, 1e-310, 1e-100, 1e-18, 1e-9, 1e-4, 0.01, 0.05, 0.5, 1.0 - 1e-16]
