@@ -1,11 +1,7 @@
 # Notes
 
 ## Open questions about the spec
-- Is it right that a dropped metric's share of the probability goes unused? The ticket doesn't say.
-  I can choose what to drop after looking, so sharing it out again would break rule 9. So a panel
-  that's dropped to one metric needs more outcomes than a judge at the whole probability, and rule
-  12 is read as being about a panel that starts with one. To resume after a drop, I also have to
-  save how many metrics the panel started with.
+None.
 
 ## Rules that must always hold
 1. However often I ask, the chance that I'm ever given a false verdict is at most the probability
@@ -46,6 +42,7 @@
 - The first metric at fault is the first in the list that I passed, whether of metrics or of
   entries. A repeat is at fault where it comes the second time.
 - If a metric and the error probability are both bad, the refusal names the metric.
+- A limit that no rate could break, such as twice a baseline's rate of 60%, counts as met.
 - A limit that no rate could meet, such as a ratio of 0.5 with a tolerance of -0.6, is accepted. It
   can be broken before any outcome.
 - Dropping a name that the panel doesn't have is refused as unknown, even if one metric is left.
