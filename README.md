@@ -45,7 +45,8 @@ For a whole rollout with a deadline, try the demo: `stet run examples/rollout.st
 
 ## Using it well
 - **The bound needs independent outcomes and steady rates.** Retries of one request, bursts of
-  failures and rates that drift through the day all break it.
+  failures and rates that drift through the day all break it. Drift does most harm when you
+  [ramp up](#ramping-up) the candidate's traffic.
 - **Report your open requests.** The judge can't know of any that it isn't told about. If failures
   are timeouts, the successes arrive first, and a bad release can be promoted before its first
   failure is in. So give each side's outcomes and figure from the same moment, in either order, and
@@ -64,6 +65,27 @@ For a whole rollout with a deadline, try the demo: `stet run examples/rollout.st
   ceiling prevents that.
 - **Set a deadline.** A difference near the tolerance may mean waiting forever. Even two sides that
   both fail 2% of the time need about 14,000 outcomes each, at the settings above.
+
+### Ramping up
+**In every period, judge against a baseline with the same share of traffic as the candidate, chosen
+before any outcome is known.** If the candidate gets 1% of the requests, pick another 1% for the
+baseline as you route them, and record nothing of the other 98%.
+
+Otherwise an ordinary ramp can promote a bad release. Say that there are 1,000 requests a minute,
+and the candidate is always two points worse. At the settings above, it should be rolled back.
+
+| Period | Candidate's requests a minute | Candidate fails | Baseline fails |
+|-|-|-|-|
+| The first half hour | 10 | 7% | 5% |
+| After that | 500 | 3% | 1% |
+
+If the baseline gets all the rest, its totals come mostly from the bad half hour, and the
+candidate's from the good time after it, so the candidate looks the better one. It was promoted in
+200 of 200 simulated rollouts. With a baseline of the candidate's size in each minute, all 200 were
+rolled back.
+
+**The bound is still promised only for steady rates.** Equal shares make each period count alike on
+both sides, but totals can't show drift, and the judge can't allow for it.
 
 ## Several metrics: a panel
 A panel judges a whole release. Each metric has its own limits, and one error probability bounds the
@@ -219,6 +241,8 @@ Tested of a judge:
   outcomes that theory allows, if the observed rates are the true ones.
 - In simulated trials that peek and steer the traffic, clear differences get the right verdict, and
   one that's at the tolerance seldom gets any.
+- The ramp above is tried at exactly its rates. It's promoted 4 minutes after the ramp, or with a
+  baseline of the candidate's size, rolled back after 27.
 
 Proved of a panel, for every input:
 - Settings and reports are refused exactly as the table says, with the reason and the first metric
