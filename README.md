@@ -252,7 +252,8 @@ Proved of a panel, for every input:
   nothing. An accepted one removes just that metric, with its totals and figures. The others keep
   their order, limits, totals, figures and findings, and the verdict is what those findings come to.
 - A resumed panel has the settings and the starting count that it was given, and no outcomes or open
-  requests. It's refused only for bad settings or too small a count.
+  requests. It's refused only for bad settings or too small a count. It accepts one report of all
+  the first panel's totals and figures, and then gives the same findings and verdict.
 - A release, like each metric, is promoted exactly when every limit is met, and rolled back exactly
   when any is broken. The order of the metrics affects neither the verdict nor a metric's finding,
   and the order of the entries affects neither the totals and figures nor whether they're accepted.

@@ -369,3 +369,49 @@ pub fn a_dropped_metric_has_no_say(panel: Panel, gone: Int) -> Verdict {
 
   after.verdict()
 }
+
+// However a panel came by its totals and figures, and whatever it has dropped, one report of them
+// to a resumed panel gives the same answers.
+pub fn a_panel_can_be_resumed(panel: Panel, reading: [Entry]) -> Bool {
+  proved require is_reading_of(panel, reading)
+
+  claim never panics
+  claim succeeds and result
+
+  var resumed = Panel.resume(panel.metrics, panel.error_probability, panel.starting_count)
+  prove every entry in reading {
+    any metric in panel.metrics { metric.name == entry.metric }
+  }
+
+  prove every entry in reading { resumed.totals(entry.metric, entry.side) == Counts {} }
+  prove every entry in reading {
+    entry.batch.successes >= 0
+      and entry.batch.failures >= 0
+      and entry.open >= 0
+      and entry.batch.successes + entry.batch.failures + entry.open <= Int.max_value()
+  }
+
+  resumed.report(reading)
+  prove every at in 0..panel.metrics.size { resumed.findings()[at] == panel.findings()[at] } by {
+    a_finding_ignores_its_place(resumed, panel, at, at)
+  }
+
+  resumed.findings() == panel.findings() and resumed.verdict() == panel.verdict()
+}
+
+// It has one entry for each side of each metric, in any order, with that side's totals and figure.
+spec fn is_reading_of(panel: Panel, reading: [Entry]) -> Bool {
+  (every at, entry in reading {
+    panel.totals(entry.metric, entry.side) == entry.batch
+      and panel.open_requests(entry.metric, entry.side) == entry.open
+      and every earlier in 0..at { not is_for(reading[earlier], entry.metric, entry.side) }
+  })
+    and every metric in panel.metrics {
+      (any entry in reading { is_for(entry, metric.name, :candidate) })
+        and any entry in reading { is_for(entry, metric.name, :baseline) }
+    }
+}
+
+spec fn is_for(entry: Entry, name: Text, side: Side) -> Bool {
+  entry.metric == name and entry.side == side
+}
