@@ -36,6 +36,8 @@ None.
 15. What I can read back from a panel is enough to resume it with the same answers, even after a
     drop.
 16. I can confirm all that's called proved from just what I get when I add the package.
+17. Judging running totals as README.md shows gives exactly the evidence and verdict that the same
+    outcomes give in batches.
 
 ## Other rules
 - A true difference that equals the tolerance makes either verdict false, and rule 1 covers that.

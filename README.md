@@ -57,7 +57,7 @@ For a whole rollout with a deadline, try the demo: `stet run examples/rollout.st
 - **Many open requests delay a verdict,** since each may yet end either way. Say that both sides
   start 1,000 requests a second, and 2% time out after 30 seconds. Promotion takes 95 seconds.
 - **It's for one judge, with settings that were chosen beforehand.** Each fresh start on new
-  outcomes is another chance to be wrong.
+  outcomes is another chance to be wrong. A fresh judge of [running totals](#running-totals) isn't.
 - **Act on the first verdict.** The answer depends on the totals and the latest figures alone, so
   more requests can turn it back to `:wait`, or even reverse it.
 - **Promote means within the tolerance, and not healthy.** If the baseline fails every time,
@@ -173,6 +173,69 @@ fn main() {
 - **A verdict says nothing of a dropped metric.** Dropping one whose limit is broken can turn a roll
   back into a promotion.
 
+## Running totals
+Many monitors give totals so far. **Don't pass those as batches to the same judge or panel.** Early
+outcomes would be counted again and again, which can promote a bad release. Give each reading to a
+fresh judge with the same settings, or to a panel that's resumed with its starting count.
+
+**This isn't another chance to be wrong.** The answers depend only on the settings, the totals and
+the latest figures, so you get exactly the evidence and verdict that the same outcomes give in
+batches, under the same bound.
+
+**Every reading must count from the same start of the rollout, with no reset.** A sliding window, or
+a counter that restarts with its process, is a fresh start on new outcomes, and loses the bound.
+Nothing checks for that.
+
+### With a judge
+```stet
+import acme/canary { Counts, Judge }
+
+fn main() {
+  // To keep this short, both sides read the same.
+  readings = [
+    Counts { successes: 4900, failures: 100 },
+    Counts { successes: 9800, failures: 200 },
+    Counts { successes: 9800, failures: 200 },
+    Counts { successes: 14_700, failures: 300 },
+  ]
+  for totals in readings {
+    var judge = Judge(tolerance: 0.01, error_probability: 0.05)
+    judge.record(:candidate, totals)
+    judge.record(:baseline, totals)
+
+    // A fresh judge knows of no open requests, so give it this reading's figures too.
+    judge.set_open_requests(:candidate, 0)
+    judge.set_open_requests(:baseline, 0)
+    Console.print("{judge.verdict()}")  // This prints wait three times, and then promote.
+  }
+}
+```
+
+### With a panel
+A resumed panel starts empty, so report both sides of every metric that's left, even if their totals
+haven't changed.
+
+```stet
+import acme/canary { Counts, Entry, Metric, Panel }
+
+fn main() {
+  // The rollout started with three metrics, and the other two have been dropped.
+  errors = Metric { name: "errors", tolerance: 0.01, ceiling: 0.05 }
+  readings = [
+    Counts { successes: 13_720, failures: 280 },
+    Counts { successes: 15_680, failures: 320 },
+  ]
+  for totals in readings {
+    var panel = Panel.resume([errors], error_probability: 0.05, starting_count: 3)
+    panel.report([
+      Entry { metric: "errors", side: :candidate, batch: totals, open: 0 },
+      Entry { metric: "errors", side: :baseline, batch: totals, open: 0 },
+    ])
+    Console.print("{panel.verdict()}")  // This prints wait, and then promote.
+  }
+}
+```
+
 ## How it works
 Each rate has a confidence sequence, made from a beta-binomial mixture with Jeffreys' prior. A rate
 is ruled out while the mixture explains the outcomes at least `2 / error_probability` times better
@@ -280,8 +343,8 @@ Tested of a panel:
   every run of 100 outcomes, and is within its share, even if the other metrics are dropped after
   looking. Eight metrics that count the same requests are simulated.
 - Drawn reports and drops give the findings and verdicts of judges that are combined by hand.
-  Resuming from one report, with or without a drop, is tried on examples, and so is deciding close
-  limits at the largest counts.
+  Drawn running totals give the answers that their batches do, as they do for a judge. Deciding
+  close limits at the largest counts is tried on examples.
 
 Only the settings, the names, each batch's counts and each figure are checked at run time. Nothing
 checks that outcomes are independent, that every open request is reported, or that the rates hold
