@@ -6,6 +6,7 @@ the probability that you chose. To judge a release on several metrics at once, u
 [panel](#several-metrics-a-panel).
 
 Add it to your program with `stet add PATH_TO_THIS_FOLDER acme/canary`, under any scope you like.
+A program that says `must not panic` has to [add it another way](#in-a-program-that-must-not-panic).
 
 ```stet
 import acme/canary { Counts, Judge }
@@ -236,6 +237,29 @@ fn main() {
 }
 ```
 
+## In a program that must not panic
+It's proved that no call panics, but the proof rests on the package's claims, and Stet doesn't use
+an ordinary package's claims for your `must not panic`. So `stet release` says that calls "may
+panic". Add a published release, and trust it. Neither is enough alone.
+
+1. If you have no release, run `stet publish RELEASES canary 1` in this folder, where RELEASES is
+   the full path of a folder to write it to.
+2. Put the line `source acme RELEASES` in your program's package.stet, and run
+   `stet add acme/canary 1`.
+3. Run `stet prove deps`, to confirm the proofs before you trust them.
+4. In package.stet, write `trusted` at the end of the line that starts with `package acme/canary`.
+
+**Trusting gives away two things.** The package gets all of your program's rights, with no grants,
+so it could use any file, host or program that yours can. And your releases assume its claims,
+including that it never panics, on its author's word. This version needs no access, but Stet
+wouldn't stop a later one that took some. So take `trusted` off to add each new version, and repeat
+steps 3 and 4.
+
+If you'd rather not trust it, copy canary.stet, panel.stet, proved.stet and stats/ into a folder
+canary/ of your program. Put `folder canary restricted` in package.stet, and write `import canary`.
+It then gets no rights, and your own release proves its claims. That takes longer, and you have to
+update the copy by hand.
+
 ## How it works
 Each rate has a confidence sequence, made from a beta-binomial mixture with Jeffreys' prior. A rate
 is ruled out while the mixture explains the outcomes at least `2 / error_probability` times better
@@ -257,7 +281,8 @@ arithmetic would give, that a verdict stands once the open requests have ended, 
 ever comes. For a judge and a panel alike, these rest on the argument above and the tests below.
 
 To confirm the proofs yourself, run `stet prove deps` in a program that has added the package. It
-takes a minute or two.
+takes a minute or two. slow/ship.sh tests that, along with publishing and each way of adding the
+package. It's too slow for `stet test --scripts`, so run it before you publish.
 
 Proved of a judge, for every input:
 - The verdict is promote exactly when the range for the difference is below the tolerance, and roll

@@ -31,4 +31,38 @@ for way in folder release; do
   expect_output "Promote it." stet run
 done
 
+# Takes the name to import, and the lines to expect. The program's code is on standard input.
+expect_release() {
+  { printf 'must not panic\n\n'; sed "s#acme/canary#$1#"; } > src/main.stet
+  stet release
+  expect_output "$2" out/main
+}
+
+release_a_judge_and_a_panel() {
+  expect_release "$1" "promote" <<'END'
+import acme/canary { Counts, Judge }
+
+fn main() {
+  var judge = Judge(tolerance: 0.01, error_probability: 0.05)
+  judge.record(:candidate, Counts { successes: 49_000, failures: 1000 })
+  judge.record(:baseline, Counts { successes: 49_000, failures: 1000 })
+  Console.print("{judge.verdict()}")
+}
+END
+  readme_example "### Dropping a metric" | expect_release "$1" "wait|promote"
+}
+
+echo "== Programs that must not panic are released, once they trust the release"
+cd "$work/from_release"
+sed '/^package acme\/canary/s/$/ trusted/' package.stet > "$work/trusting"
+mv "$work/trusting" package.stet
+release_a_judge_and_a_panel acme/canary
+
+echo "== So are those that have a restricted copy"
+new_program from_copy
+mkdir canary
+for name in canary.stet panel.stet proved.stet stats; do cp -R "$work/clone/$name" canary; done
+echo "folder canary restricted" >> package.stet
+release_a_judge_and_a_panel canary
+
 echo "All passed."
