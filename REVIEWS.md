@@ -56,7 +56,7 @@ The last review checked the arithmetic, so I looked at shipping the package, and
 - **Time:** dropping 30,000 metrics one by one took 1.5 seconds. A verdict took at most about 10
   microseconds, even at the extreme counts and probabilities.
 
-### Bug: publishing fails, and a user can't confirm the proofs
+### Bug, since fixed: publishing fails, and a user can't confirm the proofs
 - **Input:** in a fresh clone, run `stet publish SOME_FOLDER canary 1`. Or add the package to a new
   program as README.md says, and run `stet prove deps`, as `stet add` then suggests.
 - **Right answer:** both pass. SPEC.md asks for a package that other programs import, and README.md
