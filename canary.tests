@@ -8,6 +8,10 @@ test "an error probability is between 0 and 1" {
   expect Judge(0.01, each(-0.05, 0.0, 1.0, 95.0, F64.nan())) fails :bad_error_probability
 }
 
+test "a bad tolerance is refused ahead of a bad error probability" {
+  expect Judge(1.0, 0.0) fails :bad_tolerance
+}
+
 test "outcomes add up on their own side" {
   var judge = Judge(0.01, 0.05)
   judge.record(:candidate, Counts { successes: 90, failures: 3 })

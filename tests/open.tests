@@ -26,6 +26,13 @@ fn judge_with(
 
 fn rounded(range: Range) -> Text { "{range.low.to_fixed(6)} to {range.high.to_fixed(6)}" }
 
+test "a user can read a judge's settings, totals and figures from its fields" {
+  judge = judge_with((90, 3, 40), (7, 1, 5))
+  expect judge.tolerance == 0.01 and judge.error_probability == 0.05
+  expect judge.candidate == Counts { successes: 90, failures: 3 } and judge.candidate_open == 40
+  expect judge.baseline == Counts { successes: 7, failures: 1 } and judge.baseline_open == 5
+}
+
 test "a release isn't promoted while its timeouts are still open" {
   var judge = judge_with((960, 0, 40), (980, 0, 20))
   expect judge.verdict() == :wait

@@ -19,7 +19,7 @@ test "a panel's settings read back" {
 }
 
 test "a panel needs a metric, and an error probability between 0 and 1" {
-  expect Panel([], 0.05) fails PanelError { reason: :no_metrics, metric: none }
+  expect Panel([], each(0.05, 0.0)) fails PanelError { reason: :no_metrics, metric: none }
   expect usual_panel(each(-0.05, 0.0, 1.0, F64.nan())) fails PanelError {
     reason: :bad_error_probability,
     metric: none,
@@ -76,6 +76,19 @@ test "refused settings name the first metric at fault" {
     reason: :repeated_name,
     metric: some("errors"),
   }
+}
+
+test "a metric with several faults is refused for its name, then its tolerance, then its ratio" {
+  bad = Metric { name: "a", tolerance: 1.0, ratio: 0.0, ceiling: 1.0 }
+  expect Panel([Metric { ..bad, name: "" }], 0.05) fails PanelError { reason: :empty_name, .. }
+  expect Panel([bad], 0.05) fails PanelError { reason: :bad_tolerance, .. }
+  expect Panel([Metric { ..bad, tolerance: 0.01 }], 0.05) fails PanelError {
+    reason: :bad_ratio,
+    ..,
+  }
+
+  good = Metric { name: "a", tolerance: 0.01 }
+  expect Panel([good, bad], 0.05) fails PanelError { reason: :repeated_name, .. }
 }
 
 test "refused settings say what's allowed, and where" {
@@ -145,6 +158,19 @@ test "a report with a bad entry is refused whole, and names the first metric at 
   var panel = usual_panel()
   expect refusal_of(edit panel, report[..each(2, 3)]) == ReportError { reason, metric: bad.metric }
   expect panel == usual_panel()
+}
+
+test "an entry with several faults is refused for its metric, then its counts, then its figure" {
+  bad = entry("errors", :candidate, -1, 0, -1)
+  var panel = Panel([errors], 0.05)
+  expect refusal_of(edit panel, [Entry { ..bad, metric: "slow" }])?.reason == :unknown_metric
+  expect refusal_of(edit panel, [bad])?.reason == :negative_count
+
+  good = entry("errors", :candidate, 1, 0, 0)
+  expect refusal_of(edit panel, [good, bad])?.reason == :repeated_entry
+
+  too_many = entry("errors", :candidate, Int.max_value(), 1, -1)
+  expect refusal_of(edit panel, [too_many])?.reason == :negative_figure
 }
 
 test "the new totals and the new figure have to fit in an Int together" {
@@ -290,6 +316,39 @@ test "the smallest error probability can still be shared" {
   panel.report(on_both_sides("errors", 49_000, 1000))
   expect panel.verdict() == :wait
   expect_both_ranges(panel, 0, "0.004335 to 0.054447")
+}
+
+// Each side has its successes and then its failures.
+fn panel_of_one(metric: Metric, candidate: (Int, Int), baseline: (Int, Int)) -> Panel {
+  var panel = Panel([metric], 0.05)
+  panel.report([
+    entry(metric.name, :candidate, candidate.0, candidate.1, 0),
+    entry(metric.name, :baseline, baseline.0, baseline.1, 0),
+  ])
+  panel
+}
+
+test "a broken comparison rolls a release back even though its ceiling is met" {
+  panel = panel_of_one(errors, (97_000, 3000), (99_000, 1000))
+  expect rounded(panel.findings()[0].evidence.candidate) == "0.027688 to 0.032433"
+  expect standings(panel) == [("errors", :roll_back, :broken, some(:met))]
+  expect panel.verdict() == :roll_back
+}
+
+test "a ratio can promote an untried candidate, unless there's a ceiling" {
+  tenfold = Metric { name: "errors", tolerance: 0.0, ratio: 10.0 }
+  expect panel_of_one(tenfold, (0, 0), (8800, 1200)).verdict() == :promote
+
+  capped = panel_of_one(Metric { ..tenfold, ceiling: 0.5 }, (0, 0), (8800, 1200))
+  expect standings(capped) == [("errors", :wait, :met, some(:undecided))]
+  expect capped.verdict() == :wait
+}
+
+test "a ratio under 1 asks for an improvement" {
+  halved = Metric { name: "errors", tolerance: 0.0, ratio: 0.5 }
+  expect panel_of_one(halved, (99_000, 1000), (96_000, 4000)).verdict() == :promote
+  expect panel_of_one(halved, (98_000, 2000), (96_000, 4000)).verdict() == :wait
+  expect panel_of_one(halved, (97_000, 3000), (96_000, 4000)).verdict() == :roll_back
 }
 
 test "a ratio needs a positive tolerance to pass against a baseline that has never failed" {
@@ -473,6 +532,18 @@ test "a panel that's resumed after a drop is the same panel, and can drop again"
 test "a panel that has had no drop can still be resumed as a new one" {
   panel = usual_panel()
   expect resumed(panel) == Panel(panel.metrics, panel.error_probability)
+}
+
+test "a resumed metric's share follows the starting count, however large" {
+  (starting_count, range, verdict) = each(
+    (1, "0.017414 to 0.022824", Verdict.promote),
+    (Int.max_value(), "0.014217 to 0.027137", Verdict.wait),
+  )
+  var panel = Panel.resume([Metric { name: "errors", tolerance: 0.01 }], 0.05, starting_count)
+  panel.report(on_both_sides("errors", 49_000, 1000))
+  expect_both_ranges(panel, 0, range)
+  expect panel.verdict() == verdict
+  expect panel.drop("errors") fails DropError { reason: :only_metric, metric: "errors" }
 }
 
 test "resuming checks the settings, and then that the starting count covers the metrics" {
