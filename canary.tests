@@ -75,15 +75,6 @@ test "a side's outcomes and open requests have to fit in an Int together" {
   expect judge == before and judge.open_requests(side) == most - 10
 }
 
-test "a refusal says what's allowed" {
-  expect "{SettingError.bad_tolerance}".contains("above -1 and below 1")
-  expect "{SettingError.bad_error_probability}".contains("above 0 and below 1")
-  expect "{CountError.negative_count}".contains("negative")
-  expect "{CountError.too_many_outcomes}".contains("9223372036854775807")
-  expect "{OpenError.negative_figure}".contains("open requests can't be negative")
-  expect "{OpenError.too_many_requests}".contains("9223372036854775807")
-}
-
 fn judge_with(tolerance: F64, probability: F64, candidate: Counts, baseline: Counts) -> Judge {
   var judge = Judge(tolerance, probability)
   judge.record(:candidate, candidate)

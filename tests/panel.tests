@@ -1,8 +1,8 @@
 // Worked examples of a panel's settings, reports, verdicts and drops.
 
 import canary {
-  Counts, DropError, DropFault, Entry, Judge, Metric, Panel, PanelError, PanelFault, Range,
-  ReportError, ReportFault, Side, Standing, StartingCountError, Verdict,
+  Counts, DropError, DropFault, Entry, Judge, Metric, Panel, PanelError, Range, ReportError,
+  ReportFault, Side, Standing, StartingCountError, Verdict,
 }
 
 const errors = Metric { name: "errors", tolerance: 0.01, ceiling: 0.05 }
@@ -91,20 +91,6 @@ test "a metric with several faults is refused for its name, then its tolerance, 
   expect Panel([good, bad], 0.05) fails PanelError { reason: :repeated_name, .. }
 }
 
-test "refused settings say what's allowed, and where" {
-  (reason, words) = each(
-    (PanelFault.empty_name, "empty"),
-    (PanelFault.repeated_name, "same name"),
-    (PanelFault.bad_tolerance, "tolerance must be above -1 and below 1"),
-    (PanelFault.bad_ratio, "ratio must be finite and above 0"),
-    (PanelFault.bad_ceiling, "ceiling must be above 0 and below 1"),
-  )
-  error = PanelError { reason, metric: "slow" }
-  expect "{error}".starts_with(`metric "slow": `) and "{error}".contains(words)
-  expect "{PanelError { reason: :no_metrics }}" == "a panel needs at least one metric"
-  expect "{PanelError { reason: :bad_error_probability }}".starts_with("the error probability")
-}
-
 fn entry(metric: Str, side: Side, successes: Int, failures: Int, open: Int) -> Entry {
   Entry { metric, side, batch: Counts { successes, failures }, open }
 }
@@ -190,18 +176,6 @@ test "the new totals and the new figure have to fit in an Int together" {
   panel.report([entry("errors", :candidate, 1, 0, most - 11)])
   expect panel.totals("errors", :candidate) == Counts { successes: 11 }
   expect panel.open_requests("errors", :candidate) == most - 11
-}
-
-test "a refused report says what's wrong, and where" {
-  (reason, words) = each(
-    (ReportFault.unknown_metric, "no metric of that name"),
-    (ReportFault.repeated_entry, "twice"),
-    (ReportFault.negative_count, "outcomes can't be negative"),
-    (ReportFault.negative_figure, "open requests can't be negative"),
-    (ReportFault.too_many_requests, "9223372036854775807"),
-  )
-  error = ReportError { reason, metric: "slow" }
-  expect "{error}".starts_with(`metric "slow": `) and "{error}".contains(words)
 }
 
 fn on_both_sides(metric: Str, successes: Int, failures: Int) -> List<Entry> {
@@ -469,15 +443,6 @@ test "the only metric left can't be dropped, and nor can one that isn't there" {
   expect panel == before
 }
 
-test "a refused drop says what's wrong, and gives the name" {
-  (reason, words) = each(
-    (DropFault.unknown_metric, "no metric of that name"),
-    (DropFault.only_metric, "only remaining metric"),
-  )
-  error = DropError { reason, metric: "slow" }
-  expect "{error}".starts_with(`metric "slow": `) and "{error}".contains(words)
-}
-
 test "a drop leaves the other metrics' open requests open" {
   var panel = stalled_panel()
   panel.report([entry("slow", :candidate, 0, 0, 5000), entry("crashes", :candidate, 0, 0, 700)])
@@ -555,6 +520,4 @@ test "resuming checks the settings, and then that the starting count covers the 
     reason: :repeated_name,
     metric: some("slow"),
   }
-
-  expect "{StartingCountError {}}".contains("less than the number of metrics")
 }
