@@ -1,3 +1,5 @@
+import ./tests/helpers { Requests, judge_with }
+
 test "a tolerance is between -1 and 1" {
   expect Judge(each(-0.99, 0.0, 0.01, 0.99), 0.05) succeeds
   expect Judge(each(-1.0, 1.0, 5.0, F64.infinity(), F64.nan()), 0.05) fails :bad_tolerance
@@ -75,18 +77,11 @@ test "a side's outcomes and open requests have to fit in an Int together" {
   expect judge == before and judge.open_requests(side) == most - 10
 }
 
-fn judge_with(tolerance: F64, probability: F64, candidate: Counts, baseline: Counts) -> Judge {
-  var judge = Judge(tolerance, probability)
-  judge.record(:candidate, candidate)
-  judge.record(:baseline, baseline)
-  judge
-}
-
-fn out_of(total: Int, failures: Int) -> Counts { Counts { successes: total - failures, failures } }
+fn out_of(total: Int, failures: Int) -> Requests { (total - failures, failures, 0) }
 
 // The baseline fails 2% of the time, and up to 3% is tolerated.
 fn verdict_on(total: Int, failures: Int) -> Verdict {
-  judge_with(0.01, 0.05, out_of(total, failures), out_of(total, total / 50)).verdict()
+  judge_with(out_of(total, failures), out_of(total, total / 50)).verdict()
 }
 
 test verdict_on {
@@ -105,7 +100,7 @@ test verdict_on {
 
 // After one success the evidence against p is 1 / (2 (1 - p)), which is 40 at 0.9875.
 test "each side gets half of the error probability" {
-  evidence = judge_with(0.01, 0.05, Counts { successes: 1 }, Counts { failures: 1 }).evidence()
+  evidence = judge_with((1, 0, 0), (0, 1, 0)).evidence()
   expect evidence.candidate.low == 0.0 and evidence.candidate.high.is_near(0.9875, 1e-10)
   expect evidence.baseline.low.is_near(0.0125, 1e-10) and evidence.baseline.high == 1.0
   expect evidence.difference.low == -1.0 and evidence.difference.high.is_near(0.975, 1e-10)
@@ -119,32 +114,32 @@ test "a range has both of its ends, and nothing beyond them" {
 
 test "a range that just touches the tolerance means wait" {
   (candidate, baseline) = (out_of(1000, 30), out_of(1000, 20))
-  range = judge_with(0.0, 0.05, candidate, baseline).evidence().difference
-  expect judge_with(each(range.low, range.high), 0.05, candidate, baseline).verdict() == :wait
-  expect judge_with(range.high.nextafter(1.0), 0.05, candidate, baseline).verdict() == :promote
-  expect judge_with(range.low.nextafter(-1.0), 0.05, candidate, baseline).verdict() == :roll_back
+  range = judge_with(candidate, baseline, tolerance: 0.0).evidence().difference
+  expect judge_with(candidate, baseline, each(range.low, range.high)).verdict() == :wait
+  expect judge_with(candidate, baseline, range.high.nextafter(1.0)).verdict() == :promote
+  expect judge_with(candidate, baseline, range.low.nextafter(-1.0)).verdict() == :roll_back
 }
 
 test "a negative tolerance asks for an improvement" {
   baseline = out_of(100_000, 5000)
-  expect judge_with(-0.01, 0.05, baseline, baseline).verdict() == :roll_back
-  expect judge_with(-0.01, 0.05, out_of(100_000, 2000), baseline).verdict() == :promote
+  expect judge_with(baseline, baseline, tolerance: -0.01).verdict() == :roll_back
+  expect judge_with(out_of(100_000, 2000), baseline, tolerance: -0.01).verdict() == :promote
 }
 
 test "a side with no outcomes may have any rate" {
-  expect judge_with(0.01, 0.05, Counts {}, out_of(100_000, 2000)).verdict() == :wait
-  expect judge_with(0.01, 0.05, out_of(100_000, 50_000), Counts {}).verdict() == :wait
-  expect judge_with(0.01, 0.05, out_of(100_000, 500), Counts {}).verdict() == :promote
-  expect judge_with(0.01, 0.05, Counts {}, out_of(100_000, 100_000)).verdict() == :promote
+  expect judge_with((0, 0, 0), out_of(100_000, 2000)).verdict() == :wait
+  expect judge_with(out_of(100_000, 50_000), (0, 0, 0)).verdict() == :wait
+  expect judge_with(out_of(100_000, 500), (0, 0, 0)).verdict() == :promote
+  expect judge_with((0, 0, 0), out_of(100_000, 100_000)).verdict() == :promote
 }
 
 test "a baseline that always fails lets any candidate be promoted" {
-  candidate = each(Counts {}, out_of(800, 800))
-  expect judge_with(0.01, 0.05, candidate, out_of(800, 800)).verdict() == :promote
+  candidate = each((0, 0, 0), out_of(800, 800))
+  expect judge_with(candidate, out_of(800, 800)).verdict() == :promote
 }
 
 test "more outcomes can take a verdict back, and then reverse it" {
-  var judge = judge_with(0.01, 0.05, out_of(100, 50), out_of(100, 2))
+  var judge = judge_with(out_of(100, 50), out_of(100, 2))
   expect judge.verdict() == :roll_back
   judge.record(:candidate, Counts { successes: 1000 })
   expect judge.verdict() == :wait
@@ -156,9 +151,9 @@ test "the largest counts get the right verdict at any error probability" {
   probability = each(5e-324, 0.05, 1.0.nextafter(0.0))
   most = Int.max_value()
   (good, bad) = (out_of(most, most / 100), out_of(most, most / 100 + most / 1_000_000))
-  expect judge_with(0.0, probability, good, bad).verdict() == :promote
-  expect judge_with(0.0, probability, bad, good).verdict() == :roll_back
-  expect judge_with(0.0, probability, good, good).verdict() == :wait
+  expect judge_with(good, bad, 0.0, probability).verdict() == :promote
+  expect judge_with(bad, good, 0.0, probability).verdict() == :roll_back
+  expect judge_with(good, good, 0.0, probability).verdict() == :wait
 }
 
 type Outcome { side: Side, has_failed: Bool }
@@ -173,7 +168,8 @@ test "outcomes give the same evidence singly as in a batch" (outcomes: List<Outc
 
   for side in Side.all {
     seen = outcomes.filter(outcome => outcome.side == side)
-    batched.record(side, out_of(seen.size, seen.count(outcome => outcome.has_failed)))
+    failures = seen.count(outcome => outcome.has_failed)
+    batched.record(side, Counts { successes: seen.size - failures, failures })
   }
 
   expect singly.evidence() == batched.evidence()

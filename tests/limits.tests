@@ -1,31 +1,25 @@
 // Tests of a panel's evidence and standings, at any counts and at the limits that are closest to
 // them.
 
-import canary { Counts, Entry, Evidence, Finding, Judge, Metric, Panel, Side, Standing }
+import canary { Evidence, Finding, Judge, Metric, Panel, Standing }
 import random
 import ../stats/exact { ExactRange, compare_with_limit, expect_just_around }
+import ./helpers {
+  Requests, ended, judge_with, random_count, random_ending, random_side, report_on,
+}
 
 // A report on one metric, for a panel that has so many in all.
-data Trial { candidate: Entry, baseline: Entry, probability: F64, metric_count: Int }
+data Trial { candidate: Requests, baseline: Requests, probability: F64, metric_count: Int }
 
 const watched = Metric { name: "watched", tolerance: 0.0 }
-
-// Counts of every length are equally likely.
-fn random_count(edit rng: random.Rng) -> Int { rng.below(1 << rng.below(62)) }
-
-fn random_entry(edit rng: random.Rng, side: Side) -> Entry {
-  batch = Counts { successes: random_count(edit rng), failures: random_count(edit rng) }
-  open = if rng.chance(0.3) { 0 } else { random_count(edit rng) }
-  Entry { metric: watched.name, side, batch, open }
-}
 
 // A third of the probabilities are everyday ones, and a third are so tiny that dividing loses
 // digits.
 fn random_trial(edit rng: random.Rng) -> Trial {
   halvings = [rng.below(20), rng.below(1075), 1074 - rng.below(60)]
   Trial {
-    candidate: random_entry(edit rng, :candidate),
-    baseline: random_entry(edit rng, :baseline),
+    candidate: random_side(edit rng, chance_of_none_open: 0.3),
+    baseline: random_side(edit rng, chance_of_none_open: 0.3),
     probability: (0.51 + 0.48 * rng.float()).ldexp(-halvings[rng.below(3)]),
     metric_count: 1 + rng.below(7),
   }
@@ -47,38 +41,27 @@ fn Trial.finding(self, metric: Metric) -> Finding {
   }
 
   var panel = Panel(metrics, @probability)
-  panel.report([@candidate, @baseline])
+  panel.report(report_on(metric.name, @candidate, @baseline))
   panel.findings()[0]
 }
 
 fn Trial.judge(self, tolerance: F64) -> Judge {
-  var judge = Judge(tolerance, @probability / F64(@metric_count))
-  for entry in [@candidate, @baseline] {
-    judge.record(entry.side, entry.batch)
-    judge.set_open_requests(entry.side, entry.open)
-  }
-
-  judge
+  judge_with(@candidate, @baseline, tolerance, @probability / F64(@metric_count))
 }
 
-// Returns a side as it is once its open requests have ended, so many of them as failures.
-fn ended(entry: Entry, late_failures: Int) -> Entry {
-  successes = entry.batch.successes + entry.open - late_failures
-  Entry {
-    ..entry,
-    batch: Counts { successes, failures: entry.batch.failures + late_failures },
-    open: 0,
+fn Trial.ended_at_random(self, edit rng: random.Rng) -> Trial {
+  Trial {
+    ..self,
+    candidate: random_ending(edit rng, @candidate),
+    baseline: random_ending(edit rng, @baseline),
   }
-}
-
-fn Trial.exact_range(self, entry: Entry) -> ExactRange {
-  ExactRange.in_panel(entry.batch.successes, entry.batch.failures, @probability, @metric_count)
 }
 
 fn Trial.expect_right_ranges(self, evidence: Evidence) {
-  for (entry, range) in [(@candidate, evidence.candidate), (@baseline, evidence.baseline)] {
-    all_succeed = @exact_range(ended(entry, 0))
-    all_fail = @exact_range(ended(entry, entry.open))
+  for (side, range) in [(@candidate, evidence.candidate), (@baseline, evidence.baseline)] {
+    (successes, failures, open) = side
+    all_succeed = ExactRange.in_panel(successes + open, failures, @probability, @metric_count)
+    all_fail = ExactRange.in_panel(successes, failures + open, @probability, @metric_count)
     expect_just_around(all_succeed, all_fail, range.low, range.high)
   }
 }
@@ -96,7 +79,7 @@ test "a resumed metric's ranges are right, however many others had been dropped"
   for _ in 0..10 {
     trial = Trial { ..random_trial(edit rng), metric_count: 1 + random_count(edit rng) }
     var panel = Panel.resume([watched], trial.probability, trial.metric_count)
-    panel.report([trial.candidate, trial.baseline])
+    panel.report(report_on(watched.name, trial.candidate, trial.baseline))
     trial.expect_right_ranges(panel.findings()[0].evidence)
   }
 }
@@ -160,21 +143,11 @@ test "rounding never decides a comparison, and leaves only a very close one unde
   }
 }
 
-// An ending that's nearly all one way is the likeliest to escape a range.
-fn random_ending(edit rng: random.Rng, trial: Trial) -> Trial {
-  endings = [trial.candidate, trial.baseline].map(entry => {
-    few = min(random_count(edit rng), entry.open)
-    ended(entry, if rng.chance(0.5) { few } else { entry.open - few })
-  })
-
-  Trial { ..trial, candidate: endings[0], baseline: endings[1] }
-}
-
 test "a decided comparison stands once the open requests have ended" (seed: Int) {
   var rng = random.new(seed)
   for _ in 0..20 {
     now = random_trial(edit rng)
-    later = random_ending(edit rng, now)
+    later = now.ended_at_random(edit rng)
     for metric in closest_comparisons(now.finding(watched).evidence, random_ratio(edit rng)) {
       standing = now.finding(metric).comparison
       if standing != :undecided { expect later.finding(metric).comparison == standing }
@@ -186,7 +159,7 @@ test "a ceiling is decided just beyond the range, and stands once the requests e
   var rng = random.new(seed)
   for _ in 0..50 {
     now = random_trial(edit rng)
-    later = random_ending(edit rng, now)
+    later = now.ended_at_random(edit rng)
     range = now.finding(watched).evidence.candidate
     closest = [
       (range.low.nextafter(0.0), Standing.broken),

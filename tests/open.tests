@@ -2,29 +2,7 @@
 
 import canary { Counts, Judge, Range, Side, Verdict }
 import random
-
-// A side's successes, failures and open requests.
-type Requests = (Int, Int, Int)
-
-fn judge_with(
-  candidate: Requests,
-  baseline: Requests,
-  tolerance: F64 = 0.01,
-  probability: F64 = 0.05,
-) -> Judge {
-  var judge = Judge(tolerance, probability)
-  for (side, (successes, failures, open)) in [
-    (Side.candidate, candidate),
-    (Side.baseline, baseline),
-  ] {
-    judge.record(side, Counts { successes, failures })
-    judge.set_open_requests(side, open)
-  }
-
-  judge
-}
-
-fn rounded(range: Range) -> Text { "{range.low.to_fixed(6)} to {range.high.to_fixed(6)}" }
+import ./helpers { Requests, ended, judge_with, random_ending, random_side, rounded }
 
 test "a user can read a judge's settings, totals and figures from its fields" {
   judge = judge_with((90, 3, 40), (7, 1, 5))
@@ -113,12 +91,6 @@ test "a release whose failures are timeouts gets the right verdict" {
   expect first_verdict(20) == (:promote, 95)
 }
 
-// Returns a side as it is once its open requests have ended, so many of them as failures.
-fn ended(side: Requests, late_failures: Int) -> Requests {
-  (successes, failures, open) = side
-  (successes + open - late_failures, failures + late_failures, 0)
-}
-
 // Each pair has the candidate and the baseline. The verdicts that are easiest to take back are
 // those at the tolerances just outside the range for the difference.
 fn expect_verdicts_to_stand(
@@ -149,19 +121,6 @@ test "a verdict on a few requests stands, whichever way each open one ends" {
       expect_verdicts_to_stand((other, side), (second, first), probability)
     }
   }
-}
-
-// Counts of every length are equally likely.
-fn random_count(edit rng: random.Rng) -> Int { rng.below(1 << rng.below(62)) }
-
-fn random_side(edit rng: random.Rng) -> Requests {
-  (random_count(edit rng), random_count(edit rng), random_count(edit rng))
-}
-
-// An ending that's nearly all one way is the likeliest to escape a range.
-fn random_ending(edit rng: random.Rng, side: Requests) -> Requests {
-  few = min(random_count(edit rng), side.2)
-  ended(side, if rng.chance(0.5) { few } else { side.2 - few })
 }
 
 test "any verdict stands once the open requests have ended" (seed: Int) {

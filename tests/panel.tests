@@ -1,9 +1,10 @@
 // Worked examples of a panel's settings, reports, verdicts and drops.
 
 import canary {
-  Counts, DropError, DropFault, Entry, Judge, Metric, Panel, PanelError, Range, ReportError,
-  ReportFault, Side, Standing, StartingCountError, Verdict,
+  Counts, DropError, DropFault, Entry, Judge, Metric, Panel, PanelError, ReportError, ReportFault,
+  Side, Standing, StartingCountError, Verdict,
 }
+import ./helpers { Requests, entry, report_on, rounded }
 
 const errors = Metric { name: "errors", tolerance: 0.01, ceiling: 0.05 }
 const slow = Metric { name: "slow", tolerance: 0.02 }
@@ -89,10 +90,6 @@ test "a metric with several faults is refused for its name, then its tolerance, 
 
   good = Metric { name: "a", tolerance: 0.01 }
   expect Panel([good, bad], 0.05) fails PanelError { reason: :repeated_name, .. }
-}
-
-fn entry(metric: Str, side: Side, successes: Int, failures: Int, open: Int) -> Entry {
-  Entry { metric, side, batch: Counts { successes, failures }, open }
 }
 
 test "a report adds its batches and replaces its figures, and leaves the rest alone" {
@@ -181,8 +178,6 @@ test "the new totals and the new figure have to fit in an Int together" {
 fn on_both_sides(metric: Str, successes: Int, failures: Int) -> List<Entry> {
   Side.all.map(side => entry(metric, side, successes, failures, 0))
 }
-
-fn rounded(range: Range) -> Text { "{range.low.to_fixed(6)} to {range.high.to_fixed(6)}" }
 
 fn expect_both_ranges(panel: Panel, index: Int, wanted: Str) {
   evidence = panel.findings()[index].evidence
@@ -292,18 +287,14 @@ test "the smallest error probability can still be shared" {
   expect_both_ranges(panel, 0, "0.004335 to 0.054447")
 }
 
-// Each side has its successes and then its failures.
-fn panel_of_one(metric: Metric, candidate: (Int, Int), baseline: (Int, Int)) -> Panel {
+fn panel_of_one(metric: Metric, candidate: Requests, baseline: Requests) -> Panel {
   var panel = Panel([metric], 0.05)
-  panel.report([
-    entry(metric.name, :candidate, candidate.0, candidate.1, 0),
-    entry(metric.name, :baseline, baseline.0, baseline.1, 0),
-  ])
+  panel.report(report_on(metric.name, candidate, baseline))
   panel
 }
 
 test "a broken comparison rolls a release back even though its ceiling is met" {
-  panel = panel_of_one(errors, (97_000, 3000), (99_000, 1000))
+  panel = panel_of_one(errors, (97_000, 3000, 0), (99_000, 1000, 0))
   expect rounded(panel.findings()[0].evidence.candidate) == "0.027688 to 0.032433"
   expect standings(panel) == [("errors", :roll_back, :broken, some(:met))]
   expect panel.verdict() == :roll_back
@@ -311,18 +302,18 @@ test "a broken comparison rolls a release back even though its ceiling is met" {
 
 test "a ratio can promote an untried candidate, unless there's a ceiling" {
   tenfold = Metric { name: "errors", tolerance: 0.0, ratio: 10.0 }
-  expect panel_of_one(tenfold, (0, 0), (8800, 1200)).verdict() == :promote
+  expect panel_of_one(tenfold, (0, 0, 0), (8800, 1200, 0)).verdict() == :promote
 
-  capped = panel_of_one(Metric { ..tenfold, ceiling: 0.5 }, (0, 0), (8800, 1200))
+  capped = panel_of_one(Metric { ..tenfold, ceiling: 0.5 }, (0, 0, 0), (8800, 1200, 0))
   expect standings(capped) == [("errors", :wait, :met, some(:undecided))]
   expect capped.verdict() == :wait
 }
 
 test "a ratio under 1 asks for an improvement" {
   halved = Metric { name: "errors", tolerance: 0.0, ratio: 0.5 }
-  expect panel_of_one(halved, (99_000, 1000), (96_000, 4000)).verdict() == :promote
-  expect panel_of_one(halved, (98_000, 2000), (96_000, 4000)).verdict() == :wait
-  expect panel_of_one(halved, (97_000, 3000), (96_000, 4000)).verdict() == :roll_back
+  expect panel_of_one(halved, (99_000, 1000, 0), (96_000, 4000, 0)).verdict() == :promote
+  expect panel_of_one(halved, (98_000, 2000, 0), (96_000, 4000, 0)).verdict() == :wait
+  expect panel_of_one(halved, (97_000, 3000, 0), (96_000, 4000, 0)).verdict() == :roll_back
 }
 
 test "a ratio needs a positive tolerance to pass against a baseline that has never failed" {

@@ -4,30 +4,24 @@ import canary { Counts, Evidence, Judge, Side }
 import math
 import random
 import ../stats/exact { ExactRange, expect_just_around }
+import ./helpers { Requests, judge_with }
 
 // These run from the smallest that a judge accepts to the largest.
 const probabilities = [5e-324, 1e-310, 1e-100, 1e-18, 1e-9, 1e-4, 0.01, 0.05, 0.5, 1.0 - 1e-16]
 
-const totals = [
-  Counts {},
-  Counts { successes: 1 },
-  Counts { failures: 2000 },
-  Counts { successes: 16, failures: 1 },
-  Counts { successes: 98_000, failures: 2000 },
-  Counts { successes: 1_000_000, failures: 1 },
-  Counts { successes: 2.pow(62), failures: 2.pow(62) - 1 },
-  Counts { successes: Int.max_value() },
+const totals: List<Requests> = [
+  (0, 0, 0),
+  (1, 0, 0),
+  (0, 2000, 0),
+  (16, 1, 0),
+  (98_000, 2000, 0),
+  (1_000_000, 1, 0),
+  (2.pow(62), 2.pow(62) - 1, 0),
+  (Int.max_value(), 0, 0),
 ]
 
-fn judge_with(probability: F64, candidate: Counts, baseline: Counts) -> Judge {
-  var judge = Judge(0.01, probability)
-  judge.record(:candidate, candidate)
-  judge.record(:baseline, baseline)
-  judge
-}
-
-// Counts of every length are equally likely. Half of the probabilities are everyday ones, and the
-// rest are spread over every exponent.
+// Counts of every length are equally likely, up to one bit longer than `random_count` draws. Half
+// of the probabilities are everyday ones, and the rest are spread over every exponent.
 fn random_judge(edit rng: random.Rng) -> Judge {
   halvings = rng.below(if rng.chance(0.5) { 20 } else { 1074 })
   probability = (0.5 + 0.49 * rng.float()).ldexp(-halvings)
@@ -57,7 +51,7 @@ fn expect_right_ranges(judge: Judge) {
 }
 
 test "the ranges are right for the chosen error probability, however small or large" {
-  expect_right_ranges(judge_with(each(probabilities), each(totals), each(totals)))
+  expect_right_ranges(judge_with(each(totals), each(totals), probability: each(probabilities)))
 }
 
 test "the ranges are right for any judge" (seed: Int) {
@@ -103,9 +97,8 @@ const references: List<(F64, (Int, Int), (Int, Int), F64, F64)> = [
 
 test "the range for the difference covers the exact one, and is barely wider" {
   (probability, first, second, low, high) = each(references)
-  candidate = Counts { successes: first.0, failures: first.1 }
-  baseline = Counts { successes: second.0, failures: second.1 }
-  range = judge_with(probability, candidate, baseline).evidence().difference
+  judge = judge_with((first.0, first.1, 0), (second.0, second.1, 0), probability: probability)
+  range = judge.evidence().difference
   expect range.low <= low and high <= range.high
 
   slack = 1e-10 * (high - low)
