@@ -19,18 +19,13 @@ pub fn ExactRange.new(successes: Int, failures: Int, log_threshold: F64) -> Exac
   range_for(successes, failures, digits.shl(places).shr(shift))
 }
 
-// Returns the range for one side of a judge, which may miss with half of the error probability.
-pub fn ExactRange.of_side(successes: Int, failures: Int, error_probability: F64) -> ExactRange {
-  (digits, shift) = as_fraction(error_probability)
-  range_for(successes, failures, ln(digits, shift + 1).neg())
-}
-
-// Returns the range for one side of a metric, in a panel that has so many.
-pub fn ExactRange.in_panel(
+// Returns the range for one side of a metric, which may miss with half of the metric's share of the
+// error probability. A judge counts as one metric.
+pub fn ExactRange.of_side(
   successes: Int,
   failures: Int,
   error_probability: F64,
-  metric_count: Int,
+  metric_count: Int = 1,
 ) -> ExactRange {
   (digits, shift) = as_fraction(error_probability)
   range_for(successes, failures, ln(Integer.from_int(2 * metric_count)).sub(ln(digits, shift)))

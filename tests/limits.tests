@@ -60,8 +60,8 @@ fn Trial.ended_at_random(self, edit rng: random.Rng) -> Trial {
 fn Trial.expect_right_ranges(self, evidence: Evidence) {
   for (side, range) in [(@candidate, evidence.candidate), (@baseline, evidence.baseline)] {
     (successes, failures, open) = side
-    all_succeed = ExactRange.in_panel(successes + open, failures, @probability, @metric_count)
-    all_fail = ExactRange.in_panel(successes, failures + open, @probability, @metric_count)
+    all_succeed = ExactRange.of_side(successes + open, failures, @probability, @metric_count)
+    all_fail = ExactRange.of_side(successes, failures + open, @probability, @metric_count)
     expect_just_around(all_succeed, all_fail, range.low, range.high)
   }
 }
