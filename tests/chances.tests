@@ -105,7 +105,7 @@ fn draw(edit rng: random.Rng, rate: F64, size: Int) -> Counts {
 
 // Runs a trial against a baseline that fails 10% of the time, with a tolerance of 5 points. Its
 // operator peeks after each batch, and sends the next to the side whose range is wider.
-fn first_verdict(seed: Int, candidate_rate: F64, batches: Int) -> Verdict {
+fn steered_verdict(seed: Int, candidate_rate: F64, batches: Int) -> Verdict {
   var judge = Judge(0.05, 0.1), rng = random.new(seed)
   for batch in 1..=batches {
     (candidate, baseline) = (judge.evidence().candidate, judge.evidence().baseline)
@@ -125,7 +125,7 @@ fn first_verdict(seed: Int, candidate_rate: F64, batches: Int) -> Verdict {
 fn count_verdicts(wanted: Verdict, candidate_rate: F64, batches: Int) -> Int {
   var count = 0
   for seed in 0..50 {
-    if first_verdict(seed, candidate_rate, batches) == wanted { count += 1 }
+    if steered_verdict(seed, candidate_rate, batches) == wanted { count += 1 }
   }
 
   count

@@ -77,7 +77,7 @@ fn after_seconds(seconds: Int, timeouts: Int) -> Requests {
 }
 
 // Returns the first verdict and its second, against a baseline with 20 timeouts in each 1,000.
-fn first_verdict(timeouts: Int) -> (Verdict, Int)? {
+fn verdict_and_second(timeouts: Int) -> (Verdict, Int)? {
   for second in 1..=1000 {
     verdict = judge_with(after_seconds(second, timeouts), after_seconds(second, 20)).verdict()
     if verdict != :wait { return (verdict, second) }
@@ -87,8 +87,8 @@ fn first_verdict(timeouts: Int) -> (Verdict, Int)? {
 }
 
 test "a release whose failures are timeouts gets the right verdict" {
-  expect first_verdict(40) == (:roll_back, 181)
-  expect first_verdict(20) == (:promote, 95)
+  expect verdict_and_second(40) == (:roll_back, 181)
+  expect verdict_and_second(20) == (:promote, 95)
 }
 
 // Each pair has the candidate and the baseline. The verdicts that are easiest to take back are
