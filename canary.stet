@@ -7,7 +7,7 @@ must not panic
 
 import ./stats/sequence
 
-part panel
+part errors, panel
 
 pub type Side = candidate | baseline
 
@@ -22,41 +22,6 @@ pub type Range = sequence.Range
 pub data Evidence { candidate: Range, baseline: Range, difference: Range }
 
 pub type Verdict = promote | roll_back | wait
-
-pub type SettingError = bad_tolerance | bad_error_probability
-
-SettingError is Shown {
-  fn text(self) -> Text {
-    match self {
-      :bad_tolerance => "the tolerance must be above -1 and below 1, such as 0.01 for one point"
-      :bad_error_probability => "the error probability must be above 0 and below 1, such as 0.05"
-    }
-  }
-}
-
-pub type CountError = negative_count | too_many_outcomes
-
-CountError is Shown {
-  fn text(self) -> Text {
-    match self {
-      :negative_count => "a count of outcomes can't be negative"
-      :too_many_outcomes => "one side can't have more than {Int.max_value()} outcomes"
-    }
-  }
-}
-
-// These aren't cases of CountError, since a new case would break programs that match on it.
-pub type OpenError = negative_figure | too_many_requests
-
-OpenError is Shown {
-  fn text(self) -> Text {
-    match self {
-      :negative_figure => "the number of open requests can't be negative"
-      :too_many_requests =>
-        "one side can't have more than {Int.max_value()} requests, ended or open"
-    }
-  }
-}
 
 // The settings can't be changed, since choosing them to suit the outcomes would void the bound.
 pub type Judge {

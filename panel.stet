@@ -6,86 +6,9 @@ part of canary
 // ceiling if there is one.
 pub data Metric { name: Text, tolerance: F64, ratio: F64 = 1.0, ceiling: F64? = none }
 
-// Says why a panel's settings were refused, and names the first metric at fault, if any is.
-pub data PanelError { reason: PanelFault, metric: Text? = none }
-
-pub type PanelFault =
-  | no_metrics
-  | bad_error_probability
-  | empty_name
-  | repeated_name
-  | bad_tolerance
-  | bad_ratio
-  | bad_ceiling
-
-PanelError is Shown {
-  fn text(self) -> Text {
-    why: Text = match @reason {
-      :no_metrics => "a panel needs at least one metric"
-      :bad_error_probability => "{SettingError.bad_error_probability}"
-      :empty_name => "the name can't be empty"
-      :repeated_name => "an earlier metric has the same name"
-      :bad_tolerance => "{SettingError.bad_tolerance}"
-      :bad_ratio => "the ratio must be finite and above 0, such as 2 for twice the baseline's rate"
-      :bad_ceiling => "the ceiling must be above 0 and below 1, such as 0.05 for 5%"
-    }
-
-    if @metric is some(name) { "metric \"{name}\": {why}" } else { why }
-  }
-}
-
-// This isn't a case of PanelFault, since a new case would break programs that match on it.
-pub data StartingCountError {}
-
-StartingCountError is Shown {
-  fn text(self) -> Text {
-    "the starting count can't be less than the number of metrics"
-  }
-}
-
 // One line of a report. The batch holds new outcomes, and `open` replaces the last figure for open
 // requests. It has no default, since a figure that was cleared by mistake would void the bound.
 pub data Entry { metric: Text, side: Side, batch: Counts, open: Int }
-
-// Says why a report was refused, and names the metric of the first entry at fault.
-pub data ReportError { reason: ReportFault, metric: Text }
-
-pub type ReportFault =
-  | unknown_metric
-  | repeated_entry
-  | negative_count
-  | negative_figure
-  | too_many_requests
-
-ReportError is Shown {
-  fn text(self) -> Text {
-    why: Text = match @reason {
-      :unknown_metric => "the panel has no metric of that name"
-      :repeated_entry => "a report can't give the same side twice"
-      :negative_count => "{CountError.negative_count}"
-      :negative_figure => "{OpenError.negative_figure}"
-      :too_many_requests => "{OpenError.too_many_requests}"
-    }
-
-    "metric \"{@metric}\": {why}"
-  }
-}
-
-// Says why a drop was refused, and gives the name that was asked for.
-pub data DropError { reason: DropFault, metric: Text }
-
-pub type DropFault = unknown_metric | only_metric
-
-DropError is Shown {
-  fn text(self) -> Text {
-    why: Text = match @reason {
-      :unknown_metric => "the panel has no metric of that name"
-      :only_metric => "a panel's only remaining metric can't be dropped"
-    }
-
-    "metric \"{@metric}\": {why}"
-  }
-}
 
 pub type Standing = met | broken | undecided
 
