@@ -7,7 +7,7 @@ must not panic
 
 import ./stats/sequence
 
-part errors, panel
+part errors, tally, panel
 
 pub type Side = candidate | baseline
 
@@ -34,13 +34,6 @@ pub type Judge {
 }
   claim -1.0 < @tolerance < 1.0 and 0.0 < @error_probability < 1.0
   claim is_countable(@candidate, @candidate_open) and is_countable(@baseline, @baseline_open)
-
-spec fn is_countable(counts: Counts, open: Int) -> Bool {
-  counts.successes >= 0
-    and counts.failures >= 0
-    and open >= 0
-    and counts.successes + counts.failures + open <= Int.max_value()
-}
 
 // The tolerance is the increase in failure rate that's acceptable: 0.01 lets 2% rise to 3%. A
 // negative one asks for an improvement. The error probability bounds the chance that this judge
@@ -89,9 +82,10 @@ pub fn Judge.record(edit self, side: Side, batch: Counts) fails CountError {
   claim every other: Side { other == side or @totals(other) == (old self).totals(other) }
   claim identical(self, Judge { ..old self, candidate: @candidate, baseline: @baseline })
 
+  if batch.has_negative() { fail :negative_count }
   match side {
-    :candidate => @candidate = @candidate.plus(batch, @candidate_open)
-    :baseline => @baseline = @baseline.plus(batch, @baseline_open)
+    :candidate => @candidate = @tally(side).plus(batch)?.totals else fail :too_many_outcomes
+    :baseline => @baseline = @tally(side).plus(batch)?.totals else fail :too_many_outcomes
   }
 }
 
@@ -123,12 +117,17 @@ pub fn Judge.set_open_requests(edit self, side: Side, open: Int) fails OpenError
     baseline_open: @baseline_open,
   })
 
-  if open < 0 { fail :negative_figure }
-  if open > @totals(side).room() { fail :too_many_requests }
+  tally = @tally(side).with_open(open)
   match side {
-    :candidate => @candidate_open = open
-    :baseline => @baseline_open = open
+    :candidate => @candidate_open = tally.open
+    :baseline => @baseline_open = tally.open
   }
+}
+
+// A judge can't store its sides as tallies, since users read their totals and figures as its
+// fields.
+fn Judge.tally(self, side: Side) -> Tally {
+  Tally { totals: @totals(side), open: @open_requests(side) }
 }
 
 // Returns what the outcomes so far say about the true rates, however the open requests end.
@@ -221,19 +220,3 @@ fn just_above(number: F64) -> F64 {
 // This is enough to reach another float, even from 0. `nextafter` would do the job, but the prover
 // can't follow it.
 fn nudge(number: F64) -> F64 { number.abs() * 2.3e-16 + 1e-50 }
-
-// Room is kept for the open requests, since each will be an outcome.
-fn Counts.plus(self, batch: Counts, open: Int) -> Counts fails CountError {
-  proved require is_countable(self, open)
-
-  if batch.successes < 0 or batch.failures < 0 { fail :negative_count }
-  if batch.successes > @room() - open - batch.failures { fail :too_many_outcomes }
-  Counts { successes: @successes + batch.successes, failures: @failures + batch.failures }
-}
-
-// Returns how many more outcomes can be counted.
-fn Counts.room(self) -> Int {
-  proved require is_countable(self, 0)
-
-  Int.max_value() - @successes - @failures
-}

@@ -21,12 +21,6 @@ pub data Finding {
   ceiling: Standing?,
 }
 
-// What has been reported for one side of one metric.
-type Tally { totals: Counts = Counts {}, open: Int = 0 }
-  claim is_countable(@totals, @open)
-
-Tally is Equal
-
 type Tallies = Map<(Text, Side), Tally>
 
 // As with a judge, the settings can't be changed, except that a metric can be dropped.
@@ -442,14 +436,18 @@ fn Tally.plausible_rates(self, log_threshold: F64) -> Range {
   sequence.plausible_rates_while_open(@totals.successes, @totals.failures, @open, log_threshold)
 }
 
-// Only the new figure needs room, since the batch may hold requests that the old one counted.
+// The figure is replaced before the batch is added, since the batch may hold requests that the old
+// figure counted.
 fn Tally.after(self, entry: Entry) -> Tally fails ReportError {
-  Entry { batch, open, .. } = entry
-  if batch.successes < 0 or batch.failures < 0 { fail entry.refusal(:negative_count) }
-  if open < 0 { fail entry.refusal(:negative_figure) }
-  if open > @totals.room() { fail entry.refusal(:too_many_requests) }
-  totals = @totals.plus(batch, open) catch _ { fail entry.refusal(:too_many_requests) }
-  Tally { totals, open }
+  if entry.batch.has_negative() { fail entry.refusal(:negative_count) }
+  tally = @with_open(entry.open) catch error {
+    match error {
+      :negative_figure => fail entry.refusal(:negative_figure)
+      :too_many_requests => fail entry.refusal(:too_many_requests)
+    }
+  }
+
+  tally.plus(entry.batch) else fail entry.refusal(:too_many_requests)
 }
 
 fn Entry.refusal(self, reason: ReportFault) -> ReportError {
