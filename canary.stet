@@ -7,19 +7,12 @@ must not panic
 
 import ./stats/sequence
 
-part errors, tally, panel
+part errors, tally, evidence, panel
 
 pub type Side = candidate | baseline
 
 // Outcomes that were seen on one side. A single failure is `Counts { failures: 1 }`.
 pub data Counts { successes: Int = 0, failures: Int = 0 }
-
-// The numbers from `low` to `high`, with both ends included.
-pub type Range = sequence.Range
-
-// Ranges for the two true failure rates, and for the candidate's less the baseline's. The chance
-// that any of them ever misses its true value is at most the judge's error probability.
-pub data Evidence { candidate: Range, baseline: Range, difference: Range }
 
 pub type Verdict = promote | roll_back | wait
 
@@ -139,16 +132,7 @@ pub fn Judge.evidence(self) -> Evidence {
   claim result.baseline == range_at_half(@error_probability, @baseline, @baseline_open)
   claim just_spans(result.difference, result.candidate, result.baseline)
 
-  // A verdict can be false only if one of the two ranges has missed, so each gets half of the error
-  // probability. This is ln(2 / probability), in a form that can't overflow.
-  log_threshold = 2.0.ln() - @error_probability.ln()
-  candidate = sequence.plausible_rates_while_open(
-    @candidate.successes, @candidate.failures, @candidate_open, log_threshold,
-  )
-  baseline = sequence.plausible_rates_while_open(
-    @baseline.successes, @baseline.failures, @baseline_open, log_threshold,
-  )
-  Evidence { candidate, baseline, difference: difference_between(candidate, baseline) }
+  evidence_from(@tally(:candidate), @tally(:baseline), log_threshold_at(@error_probability))
 }
 
 // The range that misses a side's true rate with at most half of this probability.
@@ -175,48 +159,3 @@ pub fn Judge.verdict(self) -> Verdict {
   if difference.low > @tolerance { return :roll_back }
   :wait
 }
-
-// Returns a range that holds any rate in the first range less any in the second. A subtraction may
-// round inward, so each end is moved out a little.
-fn difference_between(candidate: Range, baseline: Range) -> Range {
-  proved require 0.0 <= candidate.low <= candidate.high <= 1.0
-  proved require 0.0 <= baseline.low <= baseline.high <= 1.0
-
-  claim -1.0 <= result.low <= result.high <= 1.0
-  claim just_spans(result, candidate, baseline)
-
-  Range {
-    low: max(just_below(candidate.low - baseline.high), -1.0),
-    high: min(just_above(candidate.high - baseline.low), 1.0),
-  }
-}
-
-// A float that's strictly beyond a rounded difference is beyond the exact one too.
-spec fn just_spans(difference: Range, candidate: Range, baseline: Range) -> Bool {
-  low = candidate.low - baseline.high
-  high = candidate.high - baseline.low
-  (difference.low < low or difference.low == -1.0)
-    and (difference.high > high or difference.high == 1.0)
-    and difference.low >= low - 1e-15
-    and difference.high <= high + 1e-15
-}
-
-fn just_below(number: F64) -> F64 {
-  proved require -1.0 <= number <= 1.0
-
-  claim number - 1e-15 <= result < number
-
-  number - nudge(number)
-}
-
-fn just_above(number: F64) -> F64 {
-  proved require -1.0 <= number <= 1.0
-
-  claim number < result <= number + 1e-15
-
-  number + nudge(number)
-}
-
-// This is enough to reach another float, even from 0. `nextafter` would do the job, but the prover
-// can't follow it.
-fn nudge(number: F64) -> F64 { number.abs() * 2.3e-16 + 1e-50 }

@@ -346,28 +346,9 @@ fn Panel.evidence_on(self, metric: Metric) -> Evidence {
   claim is_evidence_on(self, metric.name, result) and is_in_order(result)
 
   log_threshold = shared_log_threshold(@error_probability, @starting_count)
-  candidate = @tallies[(metric.name, :candidate)].plausible_rates(log_threshold)
-  baseline = @tallies[(metric.name, :baseline)].plausible_rates(log_threshold)
-  Evidence { candidate, baseline, difference: difference_between(candidate, baseline) }
-}
-
-// Returns a judge's threshold at an equal share of the probability. A standing can be false only if
-// a range has missed, and their chances add up to the whole even if metrics count the same
-// requests.
-fn shared_log_threshold(probability: F64, metric_count: Int) -> F64 {
-  share = probability / F64(metric_count)
-  if share >= F64.smallest_normal() or share * F64(metric_count) == probability {
-    return 2.0.ln() - share.ln()
-  }
-
-  // This share is so tiny that it lost digits, and may have been rounded well up, or down to 0.
-  2.0.ln() - probability.ln() + F64(metric_count).ln()
-}
-
-spec fn is_in_order(evidence: Evidence) -> Bool {
-  0.0 <= evidence.candidate.low <= evidence.candidate.high <= 1.0
-    and 0.0 <= evidence.baseline.low <= evidence.baseline.high <= 1.0
-    and -1.0 <= evidence.difference.low <= evidence.difference.high <= 1.0
+  candidate = @tallies[(metric.name, :candidate)]
+  baseline = @tallies[(metric.name, :baseline)]
+  evidence_from(candidate, baseline, log_threshold)
 }
 
 fn Metric.finding(self, evidence: Evidence) -> Finding {
@@ -430,10 +411,6 @@ fn Metric.fault(self) -> PanelFault? {
   if not (0.0 < @ratio <= F64.max_value()) { return :bad_ratio }
   if @ceiling is some(ceiling) and not (0.0 < ceiling < 1.0) { return :bad_ceiling }
   none
-}
-
-fn Tally.plausible_rates(self, log_threshold: F64) -> Range {
-  sequence.plausible_rates_while_open(@totals.successes, @totals.failures, @open, log_threshold)
 }
 
 // The figure is replaced before the batch is added, since the batch may hold requests that the old
