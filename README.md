@@ -255,10 +255,10 @@ including that it never panics, on its author's word. This version needs no acce
 wouldn't stop a later one that took some. So take `trusted` off to add each new version, and repeat
 steps 3 and 4.
 
-If you'd rather not trust it, copy canary.stet, panel.stet, proved.stet and stats/ into a folder
-canary/ of your program. Put `folder canary restricted` in package.stet, and write `import canary`.
-It then gets no rights, and your own release proves its claims. That takes longer, and you have to
-update the copy by hand.
+If you'd rather not trust it, copy canary.stet, errors.stet, evidence.stet, panel.stet, proved.stet,
+tally.stet, panel/ and stats/ into a folder canary/ of your program. Put `folder canary restricted`
+in package.stet, and write `import canary`. It then gets no rights, and your own release proves its
+claims. That takes longer, and you have to update the copy by hand.
 
 ## How it works
 Each rate has a confidence sequence, made from a beta-binomial mixture with Jeffreys' prior. A rate

@@ -7,7 +7,8 @@ must not panic
 
 import ./stats/sequence
 
-part errors, tally, evidence, panel
+part errors, tally, evidence
+part panel, panel/settings, panel/reports, panel/drops, panel/findings, panel/limits
 
 pub type Side = candidate | baseline
 

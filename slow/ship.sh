@@ -61,7 +61,9 @@ release_a_judge_and_a_panel acme/canary
 echo "== So are those that have a restricted copy"
 new_program from_copy
 mkdir canary
-for name in canary.stet panel.stet proved.stet stats; do cp -R "$work/clone/$name" canary; done
+for name in canary.stet errors.stet evidence.stet panel.stet proved.stet tally.stet panel stats; do
+  cp -R "$work/clone/$name" canary
+done
 echo "folder canary restricted" >> package.stet
 release_a_judge_and_a_panel canary
 
