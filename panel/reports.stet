@@ -9,12 +9,13 @@ pub data Entry { metric: Text, side: Side, batch: Counts, open: Int }
 // Takes in entries from one moment: all of them, or none if it fails. A side that's left out keeps
 // its totals and its figure.
 pub fn Panel.report(edit self, entries: [Entry]) fails ReportError {
-  claim succeeds == every at in 0..entries.size { entry_fault(old self, entries, at) is none }
+  claim succeeds
+    == every at in 0..entries.size { specified_entry_fault(old self, entries, at) is none }
   claim if fails error {
     any at, entry in entries {
       entry.metric == error.metric
-        and entry_fault(old self, entries, at) == error.reason
-        and every earlier in 0..at { entry_fault(old self, entries, earlier) is none }
+        and specified_entry_fault(old self, entries, at) == error.reason
+        and every earlier in 0..at { specified_entry_fault(old self, entries, earlier) is none }
     }
   }
 
@@ -32,7 +33,7 @@ pub fn Panel.report(edit self, entries: [Entry]) fails ReportError {
 
   var updates = Tallies()
   for at, entry in entries {
-    invariant every earlier in 0..at { entry_fault(self, entries, earlier) is none }
+    invariant every earlier in 0..at { specified_entry_fault(self, entries, earlier) is none }
     invariant every earlier in 0..at { is_entered(entries[earlier], @tallies, updates) }
     invariant every given, _ in updates {
       @tallies.has(given)
@@ -77,7 +78,9 @@ fn Entry.refusal(self, reason: ReportFault) -> ReportError {
   ReportError { reason, metric: @metric }
 }
 
-spec fn entry_fault(panel: Panel, entries: [Entry], at: Int) -> ReportFault? {
+// `Panel.report`'s claims check its first loop and `Tally.after` against this. It spells their
+// checks out again, so that one slip can't change both.
+spec fn specified_entry_fault(panel: Panel, entries: [Entry], at: Int) -> ReportFault? {
   require 0 <= at < entries.size
 
   Entry { metric, side, batch, open } = entries[at]

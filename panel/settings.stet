@@ -25,12 +25,12 @@ pub fn Panel.new(take metrics: List<Metric>, error_probability: F64) -> Panel fa
     if error.metric is some(name) {
       any at, metric in old metrics {
         metric.name == name
-          and metric_fault(old metrics, at) == error.reason
-          and every earlier in 0..at { metric_fault(old metrics, earlier) is none }
+          and specified_metric_fault(old metrics, at) == error.reason
+          and every earlier in 0..at { specified_metric_fault(old metrics, earlier) is none }
       }
     } else {
       error.reason == (if (old metrics).size == 0 { :no_metrics } else { :bad_error_probability })
-        and every at in 0..(old metrics).size { metric_fault(old metrics, at) is none }
+        and every at in 0..(old metrics).size { specified_metric_fault(old metrics, at) is none }
     }
   }
 
@@ -38,7 +38,7 @@ pub fn Panel.new(take metrics: List<Metric>, error_probability: F64) -> Panel fa
 
   var tallies = Tallies()
   for at, metric in metrics {
-    invariant every earlier in 0..at { metric_fault(metrics, earlier) is none }
+    invariant every earlier in 0..at { specified_metric_fault(metrics, earlier) is none }
     invariant every earlier in 0..at {
       tallies.has((metrics[earlier].name, :candidate))
         and tallies.has((metrics[earlier].name, :baseline))
@@ -73,10 +73,12 @@ fn Metric.fault(self) -> PanelFault? {
 spec fn are_valid_settings(metrics: [Metric], error_probability: F64) -> Bool {
   metrics.size > 0
     and 0.0 < error_probability < 1.0
-    and every at in 0..metrics.size { metric_fault(metrics, at) is none }
+    and every at in 0..metrics.size { specified_metric_fault(metrics, at) is none }
 }
 
-spec fn metric_fault(metrics: [Metric], at: Int) -> PanelFault? {
+// `Panel.new`'s claims check `Metric.fault` and the search for a repeated name against this. It
+// shares no code with them, so that one slip can't change both.
+spec fn specified_metric_fault(metrics: [Metric], at: Int) -> PanelFault? {
   require 0 <= at < metrics.size
 
   metric = metrics[at]
