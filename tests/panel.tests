@@ -1,4 +1,4 @@
-// Worked examples of a panel's settings, reports, verdicts and drops.
+// Worked examples of a panel's settings, reports, verdicts and drops, and of resuming one.
 
 import canary {
   Counts, DropError, DropFault, Entry, Judge, Metric, Panel, PanelError, ReportError, ReportFault,
@@ -11,6 +11,66 @@ const slow = Metric { name: "slow", tolerance: 0.02 }
 const crashes = Metric { name: "crashes", tolerance: 0.0001, ratio: 2.0 }
 
 fn usual_panel(probability: F64 = 0.05) -> Panel { Panel([errors, slow, crashes], probability) }
+
+// Errors and slow responses have passed, and crashes has had no outcome.
+fn stalled_panel() -> Panel {
+  var panel = usual_panel()
+  panel.report(on_both_sides("errors", 49_000, 1000) + on_both_sides("slow", 47_500, 2500))
+  panel
+}
+
+// Crashes has broken its limit, and the other two have had no outcome.
+fn crashing_panel() -> Panel {
+  var panel = usual_panel()
+  panel.report([
+    entry("crashes", :candidate, 19_900, 100, 0),
+    entry("crashes", :baseline, 199_980, 20, 0),
+  ])
+  panel
+}
+
+fn panel_of_one(metric: Metric, candidate: Requests, baseline: Requests) -> Panel {
+  var panel = Panel([metric], 0.05)
+  panel.report(report_on(metric.name, candidate, baseline))
+  panel
+}
+
+fn resumed(panel: Panel) -> Panel {
+  var next = Panel.resume(panel.metrics, panel.error_probability, panel.starting_count)
+  next.report(panel.metrics.flat_map(metric => Side.all.map(side => Entry {
+    metric: metric.name,
+    side,
+    batch: panel.totals(metric.name, side) else panic("it's the panel's metric"),
+    open: panel.open_requests(metric.name, side) else panic("it's the panel's metric"),
+  })))
+
+  next
+}
+
+fn on_both_sides(metric: Str, successes: Int, failures: Int) -> List<Entry> {
+  Side.all.map(side => entry(metric, side, successes, failures, 0))
+}
+
+fn expect_both_ranges(panel: Panel, index: Int, wanted: Str) {
+  evidence = panel.findings()[index].evidence
+  expect rounded(evidence.candidate) == wanted and rounded(evidence.baseline) == wanted
+}
+
+fn standings(panel: Panel) -> List<(Text, Verdict, Standing, Standing?)> {
+  panel.findings().map(found => (found.name, found.verdict, found.comparison, found.ceiling))
+}
+
+fn refusal_of(edit panel: Panel, report: [Entry]) -> ReportError? {
+  panel.report(report) catch error { return error }
+  none
+}
+
+fn refusal_to_drop(edit panel: Panel, name: Text) -> DropError? {
+  panel.drop(name) catch error { return error }
+  none
+}
+
+// ---- Settings ----
 
 test "a panel's settings read back" {
   probability = each(5e-324, 0.05, 0.999)
@@ -92,6 +152,8 @@ test "a metric with several faults is refused for its name, then its tolerance, 
   expect Panel([good, bad], 0.05) fails PanelError { reason: :repeated_name, .. }
 }
 
+// ---- Reports ----
+
 test "a report adds its batches and replaces its figures, and leaves the rest alone" {
   var panel = usual_panel()
   panel.report([entry("slow", :candidate, 90, 3, 40), entry("slow", :baseline, 7, 0, 5)])
@@ -115,11 +177,6 @@ test "an empty report is accepted" {
   var panel = usual_panel()
   panel.report([])
   expect panel == usual_panel()
-}
-
-fn refusal_of(edit panel: Panel, report: [Entry]) -> ReportError? {
-  panel.report(report) catch error { return error }
-  none
 }
 
 test "a report with a bad entry is refused whole, and names the first metric at fault" {
@@ -175,22 +232,10 @@ test "the new totals and the new figure have to fit in an Int together" {
   expect panel.open_requests("errors", :candidate) == most - 11
 }
 
-fn on_both_sides(metric: Str, successes: Int, failures: Int) -> List<Entry> {
-  Side.all.map(side => entry(metric, side, successes, failures, 0))
-}
-
-fn expect_both_ranges(panel: Panel, index: Int, wanted: Str) {
-  evidence = panel.findings()[index].evidence
-  expect rounded(evidence.candidate) == wanted and rounded(evidence.baseline) == wanted
-}
-
-fn standings(panel: Panel) -> List<(Text, Verdict, Standing, Standing?)> {
-  panel.findings().map(found => (found.name, found.verdict, found.comparison, found.ceiling))
-}
+// ---- Verdicts and findings ----
 
 test "a release is promoted only once every metric is" {
-  var panel = usual_panel()
-  panel.report(on_both_sides("errors", 49_000, 1000) + on_both_sides("slow", 47_500, 2500))
+  var panel = stalled_panel()
   expect panel.findings().map(found => found.verdict) == [:promote, :promote, :wait]
   expect_both_ranges(panel, 0, "0.017273 to 0.022993")
   expect_both_ranges(panel, 1, "0.045674 to 0.054576")
@@ -205,42 +250,8 @@ test "a release is promoted only once every metric is" {
   expect_both_ranges(panel, 2, "0.000703 to 0.001371")
 }
 
-fn resumed(panel: Panel) -> Panel {
-  var next = Panel.resume(panel.metrics, panel.error_probability, panel.starting_count)
-  next.report(panel.metrics.flat_map(metric => Side.all.map(side => Entry {
-    metric: metric.name,
-    side,
-    batch: panel.totals(metric.name, side) else panic("it's the panel's metric"),
-    open: panel.open_requests(metric.name, side) else panic("it's the panel's metric"),
-  })))
-
-  next
-}
-
-test "one metric's open requests hold up a release, and a resumed panel agrees" {
-  var panel = usual_panel()
-  panel.report(on_both_sides("errors", 49_000, 1000) + on_both_sides("slow", 47_500, 2500))
-  panel.report(on_both_sides("crashes", 199_800, 200))
-
-  panel.report([entry("crashes", :candidate, 0, 0, 100)])
-  expect panel.verdict() == :wait
-  expect rounded(panel.findings()[2].evidence.candidate) == "0.000702 to 0.001945"
-
-  panel.report([entry("errors", :candidate, 1, 0, 0)])
-  expect panel.verdict() == :wait and panel.open_requests("crashes", :candidate) == 100
-  expect resumed(panel).findings() == panel.findings()
-
-  panel.report([entry("crashes", :candidate, 100, 0, 0)])
-  expect panel.verdict() == :promote
-  expect resumed(panel).findings() == panel.findings()
-}
-
 test "one broken limit rolls a release back while the others are undecided" {
-  var panel = usual_panel()
-  panel.report([
-    entry("crashes", :candidate, 19_900, 100, 0),
-    entry("crashes", :baseline, 199_980, 20, 0),
-  ])
+  panel = crashing_panel()
   expect panel.verdict() == :roll_back
   expect standings(panel) == [
     ("errors", :wait, :undecided, some(:undecided)),
@@ -249,6 +260,13 @@ test "one broken limit rolls a release back while the others are undecided" {
   ]
   expect rounded(panel.findings()[2].evidence.candidate) == "0.003090 to 0.007566"
   expect rounded(panel.findings()[2].evidence.baseline) == "0.000028 to 0.000245"
+}
+
+test "a broken comparison rolls a release back even though its ceiling is met" {
+  panel = panel_of_one(errors, (97_000, 3000, 0), (99_000, 1000, 0))
+  expect rounded(panel.findings()[0].evidence.candidate) == "0.027688 to 0.032433"
+  expect standings(panel) == [("errors", :roll_back, :broken, some(:met))]
+  expect panel.verdict() == :roll_back
 }
 
 test "a ceiling keeps an outage from promoting a candidate" {
@@ -261,43 +279,6 @@ test "a ceiling keeps an outage from promoting a candidate" {
   expect panel.verdict() == :roll_back
   expect standings(panel) == [("errors", :roll_back, :met, some(:broken))]
   expect rounded(panel.findings()[0].evidence.candidate) == "0.158815 to 0.473113"
-}
-
-test "a metric needs more outcomes among others than it does alone" {
-  var judge = Judge(0.01, 0.05), alone = Panel([Metric { ..errors, ceiling: none }], 0.05)
-  for side in Side.all {
-    judge.record(side, Counts { successes: 14_210, failures: 290 })
-  }
-
-  alone.report(on_both_sides("errors", 14_210, 290))
-  expect alone.verdict() == :promote and judge.verdict() == :promote
-  expect alone.findings()[0].evidence == judge.evidence()
-  expect rounded(judge.evidence().difference) == "-0.009715 to 0.009715"
-
-  var panel = usual_panel()
-  panel.report(on_both_sides("errors", 14_210, 290))
-  expect standings(panel)[0] == ("errors", :wait, :undecided, some(:met))
-  expect rounded(panel.findings()[0].evidence.difference) == "-0.010311 to 0.010311"
-}
-
-test "the smallest error probability can still be shared" {
-  var panel = usual_panel(5e-324)
-  panel.report(on_both_sides("errors", 49_000, 1000))
-  expect panel.verdict() == :wait
-  expect_both_ranges(panel, 0, "0.004335 to 0.054447")
-}
-
-fn panel_of_one(metric: Metric, candidate: Requests, baseline: Requests) -> Panel {
-  var panel = Panel([metric], 0.05)
-  panel.report(report_on(metric.name, candidate, baseline))
-  panel
-}
-
-test "a broken comparison rolls a release back even though its ceiling is met" {
-  panel = panel_of_one(errors, (97_000, 3000, 0), (99_000, 1000, 0))
-  expect rounded(panel.findings()[0].evidence.candidate) == "0.027688 to 0.032433"
-  expect standings(panel) == [("errors", :roll_back, :broken, some(:met))]
-  expect panel.verdict() == :roll_back
 }
 
 test "a ratio can promote an untried candidate, unless there's a ceiling" {
@@ -327,6 +308,30 @@ test "a limit that no rate could meet is broken before any outcome" {
   expect Panel([Metric { ..slow, ratio: 0.5, tolerance: -0.6 }], 0.05).verdict() == :roll_back
 }
 
+test "a metric needs more outcomes among others than it does alone" {
+  var judge = Judge(0.01, 0.05), alone = Panel([Metric { ..errors, ceiling: none }], 0.05)
+  for side in Side.all {
+    judge.record(side, Counts { successes: 14_210, failures: 290 })
+  }
+
+  alone.report(on_both_sides("errors", 14_210, 290))
+  expect alone.verdict() == :promote and judge.verdict() == :promote
+  expect alone.findings()[0].evidence == judge.evidence()
+  expect rounded(judge.evidence().difference) == "-0.009715 to 0.009715"
+
+  var panel = usual_panel()
+  panel.report(on_both_sides("errors", 14_210, 290))
+  expect standings(panel)[0] == ("errors", :wait, :undecided, some(:met))
+  expect rounded(panel.findings()[0].evidence.difference) == "-0.010311 to 0.010311"
+}
+
+test "the smallest error probability can still be shared" {
+  var panel = usual_panel(5e-324)
+  panel.report(on_both_sides("errors", 49_000, 1000))
+  expect panel.verdict() == :wait
+  expect_both_ranges(panel, 0, "0.004335 to 0.054447")
+}
+
 test "the largest counts decide limits that are a millionth away, at any error probability" {
   most = Int.max_value()
   (gap, verdict, standing) =
@@ -349,12 +354,7 @@ test "the largest counts decide limits that are a millionth away, at any error p
   expect panel.findings().all(found => found.comparison == standing and found.ceiling == standing)
 }
 
-// Errors and slow responses have passed, and crashes has had no outcome.
-fn stalled_panel() -> Panel {
-  var panel = usual_panel()
-  panel.report(on_both_sides("errors", 49_000, 1000) + on_both_sides("slow", 47_500, 2500))
-  panel
-}
+// ---- Drops ----
 
 test "dropping a metric that has no outcomes lets the others promote the release" {
   var panel = stalled_panel()
@@ -391,15 +391,6 @@ test "a dropped metric's name is unknown, and the others still take reports" {
   expect standings(panel)[0] == ("errors", :roll_back, :broken, some(:broken))
 }
 
-fn crashing_panel() -> Panel {
-  var panel = usual_panel()
-  panel.report([
-    entry("crashes", :candidate, 19_900, 100, 0),
-    entry("crashes", :baseline, 199_980, 20, 0),
-  ])
-  panel
-}
-
 test "a broken limit rolls a release back until its own metric is dropped" {
   var panel = crashing_panel()
   expect panel.verdict() == :roll_back
@@ -411,11 +402,6 @@ test "a broken limit rolls a release back until its own metric is dropped" {
   panel.drop("crashes")
   expect panel.verdict() == :wait
   expect standings(panel) == [("errors", :wait, :undecided, some(:undecided))]
-}
-
-fn refusal_to_drop(edit panel: Panel, name: Text) -> DropError? {
-  panel.drop(name) catch error { return error }
-  none
 }
 
 test "the only metric left can't be dropped, and nor can one that isn't there" {
@@ -473,6 +459,41 @@ test "a dropped metric's share of the probability doesn't go to the others" {
   expect panel.starting_count == 3
 }
 
+// ---- Resuming ----
+
+test "resuming checks the settings, and then that the starting count covers the metrics" {
+  expect Panel.resume([errors, slow], 0.05, each(2, 3, Int.max_value())) succeeds
+
+  too_few = each(Int.min_value(), 0, 1)
+  expect Panel.resume([errors, slow], 0.05, too_few) fails StartingCountError {}
+  expect Panel.resume([slow, slow], 0.05, too_few) fails PanelError {
+    reason: :repeated_name,
+    metric: some("slow"),
+  }
+}
+
+test "a panel that has had no drop can still be resumed as a new one" {
+  panel = usual_panel()
+  expect resumed(panel) == Panel(panel.metrics, panel.error_probability)
+}
+
+test "one metric's open requests hold up a release, and a resumed panel agrees" {
+  var panel = stalled_panel()
+  panel.report(on_both_sides("crashes", 199_800, 200))
+
+  panel.report([entry("crashes", :candidate, 0, 0, 100)])
+  expect panel.verdict() == :wait
+  expect rounded(panel.findings()[2].evidence.candidate) == "0.000702 to 0.001945"
+
+  panel.report([entry("errors", :candidate, 1, 0, 0)])
+  expect panel.verdict() == :wait and panel.open_requests("crashes", :candidate) == 100
+  expect resumed(panel).findings() == panel.findings()
+
+  panel.report([entry("crashes", :candidate, 100, 0, 0)])
+  expect panel.verdict() == :promote
+  expect resumed(panel).findings() == panel.findings()
+}
+
 test "a panel that's resumed after a drop is the same panel, and can drop again" {
   var panel = usual_panel(each(5e-324, 0.05))
   panel.report(on_both_sides("errors", 14_210, 290) + [entry("slow", :baseline, 7, 1, 30)])
@@ -485,11 +506,6 @@ test "a panel that's resumed after a drop is the same panel, and can drop again"
   }
 }
 
-test "a panel that has had no drop can still be resumed as a new one" {
-  panel = usual_panel()
-  expect resumed(panel) == Panel(panel.metrics, panel.error_probability)
-}
-
 test "a resumed metric's share follows the starting count, however large" {
   (starting_count, range, verdict) = each(
     (1, "0.017414 to 0.022824", Verdict.promote),
@@ -500,15 +516,4 @@ test "a resumed metric's share follows the starting count, however large" {
   expect_both_ranges(panel, 0, range)
   expect panel.verdict() == verdict
   expect panel.drop("errors") fails DropError { reason: :only_metric, metric: "errors" }
-}
-
-test "resuming checks the settings, and then that the starting count covers the metrics" {
-  expect Panel.resume([errors, slow], 0.05, each(2, 3, Int.max_value())) succeeds
-
-  too_few = each(Int.min_value(), 0, 1)
-  expect Panel.resume([errors, slow], 0.05, too_few) fails StartingCountError {}
-  expect Panel.resume([slow, slow], 0.05, too_few) fails PanelError {
-    reason: :repeated_name,
-    metric: some("slow"),
-  }
 }
