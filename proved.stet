@@ -1,7 +1,10 @@
-// Laws about several calls of a judge or a panel. They call it as a user would.
+// Laws about several calls of a judge or a panel. They call it as a user would. Each helper follows
+// the last law that uses it, and the one that both halves use is at the end.
 
 import ./canary { Counts, Entry, Judge, Metric, Panel, Range, Side, Verdict }
 import ./stats/sequence
+
+// ---- A judge: batches, figures and resuming ----
 
 // Two batches leave a judge just as their sum does, so by repeating this, any number do.
 pub fn splitting_a_batch_changes_nothing(judge: Judge, side: Side, a: Counts, b: Counts) -> Bool {
@@ -56,6 +59,16 @@ pub fn a_figure_may_come_first_or_last(judge: Judge, side: Side, batch: Counts, 
   first == last and first.evidence() == last.evidence()
 }
 
+spec fn has_room(judge: Judge, side: Side, a: Counts, b: Counts) -> Bool {
+  seen = judge.totals(side)
+  a.successes >= 0
+    and a.failures >= 0
+    and b.successes >= 0
+    and b.failures >= 0
+    and seen.successes + seen.failures + a.successes + a.failures + b.successes + b.failures
+      <= Int.max_value() - judge.open_requests(side)
+}
+
 // The settings, the totals and the latest figures are all that a user has to save.
 pub fn a_judge_can_be_resumed(judge: Judge) -> Bool {
   claim never panics
@@ -69,45 +82,7 @@ pub fn a_judge_can_be_resumed(judge: Judge) -> Bool {
   resumed == judge and resumed.evidence() == judge.evidence()
 }
 
-spec fn has_room(judge: Judge, side: Side, a: Counts, b: Counts) -> Bool {
-  seen = judge.totals(side)
-  a.successes >= 0
-    and a.failures >= 0
-    and b.successes >= 0
-    and b.failures >= 0
-    and seen.successes + seen.failures + a.successes + a.failures + b.successes + b.failures
-      <= Int.max_value() - judge.open_requests(side)
-}
-
-// The difference's range can miss, or a verdict be false, only if a true rate is outside its range.
-pub proof fn no_false_verdict_within_the_ranges(judge: Judge, candidate: F64, baseline: F64) {
-  require judge.evidence().candidate.low <= candidate <= judge.evidence().candidate.high
-  require judge.evidence().baseline.low <= baseline <= judge.evidence().baseline.high
-
-  claim judge.evidence().difference.low <= candidate - baseline <= judge.evidence().difference.high
-  claim if candidate - baseline >= judge.tolerance { judge.verdict() != :promote }
-  claim if candidate - baseline <= judge.tolerance { judge.verdict() != :roll_back }
-
-  evidence = judge.evidence()
-  rounding_keeps_the_order(evidence.candidate, evidence.baseline, candidate, baseline)
-}
-
-proof fn rounding_keeps_the_order(first: Range, second: Range, a: F64, b: F64) {
-  require 0.0 <= first.low <= a <= first.high <= 1.0, 0.0 <= second.low <= b <= second.high <= 1.0
-
-  claim first.low - second.high <= a - b <= first.high - second.low
-  claim -1.0 <= a - b <= 1.0
-}
-
-pub proof fn no_verdict_before_any_outcome(judge: Judge) {
-  require judge.candidate == Counts {}, judge.baseline == Counts {}
-
-  claim judge.verdict() == :wait
-
-  // Without these, the proof takes a long search.
-  prove judge.evidence().candidate.low == 0.0 and judge.evidence().candidate.high == 1.0
-  prove judge.evidence().baseline.low == 0.0 and judge.evidence().baseline.high == 1.0
-}
+// ---- A judge: ranges and verdicts ----
 
 // Whichever way the open requests end, a side's range already holds the share of all its requests
 // that will then have failed. So the outcomes that happen to arrive first can't rule that out.
@@ -139,6 +114,29 @@ pub proof fn both_sides_are_weighed_alike(a: Judge, b: Judge) {
   claim a.evidence().candidate == b.evidence().baseline
 }
 
+// The difference's range can miss, or a verdict be false, only if a true rate is outside its range.
+pub proof fn no_false_verdict_within_the_ranges(judge: Judge, candidate: F64, baseline: F64) {
+  require judge.evidence().candidate.low <= candidate <= judge.evidence().candidate.high
+  require judge.evidence().baseline.low <= baseline <= judge.evidence().baseline.high
+
+  claim judge.evidence().difference.low <= candidate - baseline <= judge.evidence().difference.high
+  claim if candidate - baseline >= judge.tolerance { judge.verdict() != :promote }
+  claim if candidate - baseline <= judge.tolerance { judge.verdict() != :roll_back }
+
+  evidence = judge.evidence()
+  rounding_keeps_the_order(evidence.candidate, evidence.baseline, candidate, baseline)
+}
+
+pub proof fn no_verdict_before_any_outcome(judge: Judge) {
+  require judge.candidate == Counts {}, judge.baseline == Counts {}
+
+  claim judge.verdict() == :wait
+
+  // Without these, the proof takes a long search.
+  prove judge.evidence().candidate.low == 0.0 and judge.evidence().candidate.high == 1.0
+  prove judge.evidence().baseline.low == 0.0 and judge.evidence().baseline.high == 1.0
+}
+
 // Someone who tolerates some increase, or none, never loses a candidate that hasn't failed.
 pub proof fn no_roll_back_without_a_failure(judge: Judge) {
   require judge.tolerance >= 0.0, judge.candidate.failures == 0
@@ -153,12 +151,7 @@ pub proof fn no_promotion_without_a_success(judge: Judge) {
   claim judge.verdict() != :promote
 }
 
-spec fn has_same_requests(panel: Panel, name: Text, judge: Judge) -> Bool {
-  panel.totals(name, :candidate) == judge.candidate
-    and panel.totals(name, :baseline) == judge.baseline
-    and panel.open_requests(name, :candidate) == judge.candidate_open
-    and panel.open_requests(name, :baseline) == judge.baseline_open
-}
+// ---- A panel: agreement with a judge ----
 
 // A tinier share may have lost digits, so no judge can be given it. Those are left to the tests.
 pub proof fn a_metric_has_a_judges_evidence_at_its_share(panel: Panel, at: Int, judge: Judge) {
@@ -182,11 +175,20 @@ pub proof fn a_panel_of_one_tolerance_is_a_judge(panel: Panel, judge: Judge) {
   one_share_is_the_whole(panel.error_probability, panel.starting_count)
 }
 
+spec fn has_same_requests(panel: Panel, name: Text, judge: Judge) -> Bool {
+  panel.totals(name, :candidate) == judge.candidate
+    and panel.totals(name, :baseline) == judge.baseline
+    and panel.open_requests(name, :candidate) == judge.candidate_open
+    and panel.open_requests(name, :baseline) == judge.baseline_open
+}
+
 proof fn one_share_is_the_whole(probability: F64, count: Int) {
   require 0.0 < probability < 1.0, count == 1
 
   claim probability / F64(count) == probability and probability * F64(count) == probability
 }
+
+// ---- A panel: standings and verdicts ----
 
 // A standing can be false only if one of the metric's true rates is outside its range.
 pub proof fn no_false_standing_within_the_ranges(
@@ -231,15 +233,58 @@ spec fn is_surely_over(metric: Metric, candidate: F64, baseline: F64) -> Bool {
   candidate - metric.tolerance > metric.ratio * baseline
 }
 
-spec fn has_same_reports(a: Panel, b: Panel) -> Bool {
-  every name: Text { has_same_reports_on(a, b, name) }
+// Whatever the baseline does, as in an outage, a ceiling holds back a candidate that hasn't
+// succeeded.
+pub proof fn no_promotion_past_a_ceiling_without_a_success(panel: Panel, at: Int) {
+  require 0 <= at < panel.metrics.size, panel.metrics[at].ceiling is not none
+  require panel.totals(panel.metrics[at].name, :candidate)?.successes == 0
+
+  claim panel.verdict() != :promote
 }
 
-spec fn has_same_reports_on(a: Panel, b: Panel, name: Text) -> Bool {
-  every side: Side {
-    a.totals(name, side) == b.totals(name, side)
-      and a.open_requests(name, side) == b.open_requests(name, side)
-  }
+pub proof fn a_flawless_baseline_needs_a_positive_tolerance(panel: Panel, at: Int) {
+  require 0 <= at < panel.metrics.size, panel.metrics[at].tolerance <= 0.0
+  require panel.totals(panel.metrics[at].name, :baseline)?.failures == 0
+
+  claim panel.verdict() != :promote
+
+  prove panel.findings()[at].evidence.baseline.low == 0.0
+}
+
+// ---- A panel: order, drops and resuming ----
+
+// Any order of a report's entries can be reached by swapping two at a time.
+pub fn the_order_of_entries_changes_nothing(
+  panel: Panel,
+  entries: [Entry],
+  i: Int,
+  j: Int,
+) -> Bool {
+  require 0 <= i < entries.size, 0 <= j < entries.size
+
+  claim never panics
+  claim if succeeds { result }
+
+  var first = copy panel, second = copy panel, swapped = copy entries
+  swapped.swap(i, j)
+  first.report(entries)
+  second.report(swapped) catch _ { return false }
+  panel.metrics.all(metric => Side.all.all(side => {
+    first.totals(metric.name, side) == second.totals(metric.name, side)
+      and first.open_requests(metric.name, side) == second.open_requests(metric.name, side)
+  }))
+}
+
+pub proof fn a_finding_ignores_its_place(a: Panel, b: Panel, i: Int, j: Int) {
+  require identical(a.error_probability, b.error_probability)
+  require a.starting_count == b.starting_count, 0 <= i < a.metrics.size, 0 <= j < b.metrics.size
+  require identical(a.metrics[i], b.metrics[j]), has_same_reports_on(a, b, a.metrics[i].name)
+
+  claim a.findings()[i] == b.findings()[j]
+
+  prove identical(a.findings()[i].evidence.candidate, b.findings()[j].evidence.candidate)
+  prove identical(a.findings()[i].evidence.baseline, b.findings()[j].evidence.baseline)
+  prove a.findings()[i].evidence == b.findings()[j].evidence
 }
 
 pub proof fn the_order_of_metrics_changes_nothing(a: Panel, b: Panel) {
@@ -265,56 +310,8 @@ spec fn has_metrics_of(a: Panel, b: Panel) -> Bool {
   }
 }
 
-pub proof fn a_finding_ignores_its_place(a: Panel, b: Panel, i: Int, j: Int) {
-  require identical(a.error_probability, b.error_probability)
-  require a.starting_count == b.starting_count, 0 <= i < a.metrics.size, 0 <= j < b.metrics.size
-  require identical(a.metrics[i], b.metrics[j]), has_same_reports_on(a, b, a.metrics[i].name)
-
-  claim a.findings()[i] == b.findings()[j]
-
-  prove identical(a.findings()[i].evidence.candidate, b.findings()[j].evidence.candidate)
-  prove identical(a.findings()[i].evidence.baseline, b.findings()[j].evidence.baseline)
-  prove a.findings()[i].evidence == b.findings()[j].evidence
-}
-
-// Any order of a report's entries can be reached by swapping two at a time.
-pub fn the_order_of_entries_changes_nothing(
-  panel: Panel,
-  entries: [Entry],
-  i: Int,
-  j: Int,
-) -> Bool {
-  require 0 <= i < entries.size, 0 <= j < entries.size
-
-  claim never panics
-  claim if succeeds { result }
-
-  var first = copy panel, second = copy panel, swapped = copy entries
-  swapped.swap(i, j)
-  first.report(entries)
-  second.report(swapped) catch _ { return false }
-  panel.metrics.all(metric => Side.all.all(side => {
-    first.totals(metric.name, side) == second.totals(metric.name, side)
-      and first.open_requests(metric.name, side) == second.open_requests(metric.name, side)
-  }))
-}
-
-// Whatever the baseline does, as in an outage, a ceiling holds back a candidate that hasn't
-// succeeded.
-pub proof fn no_promotion_past_a_ceiling_without_a_success(panel: Panel, at: Int) {
-  require 0 <= at < panel.metrics.size, panel.metrics[at].ceiling is not none
-  require panel.totals(panel.metrics[at].name, :candidate)?.successes == 0
-
-  claim panel.verdict() != :promote
-}
-
-pub proof fn a_flawless_baseline_needs_a_positive_tolerance(panel: Panel, at: Int) {
-  require 0 <= at < panel.metrics.size, panel.metrics[at].tolerance <= 0.0
-  require panel.totals(panel.metrics[at].name, :baseline)?.failures == 0
-
-  claim panel.verdict() != :promote
-
-  prove panel.findings()[at].evidence.baseline.low == 0.0
+spec fn has_same_reports(a: Panel, b: Panel) -> Bool {
+  every name: Text { has_same_reports_on(a, b, name) }
 }
 
 // A drop loses nothing of another metric's, and gives it no standing that it didn't have. So no
@@ -345,6 +342,13 @@ pub fn a_drop_leaves_the_other_metrics_alone(panel: Panel, gone: Int) -> Panel {
   }
 
   after
+}
+
+spec fn has_same_reports_on(a: Panel, b: Panel, name: Text) -> Bool {
+  every side: Side {
+    a.totals(name, side) == b.totals(name, side)
+      and a.open_requests(name, side) == b.open_requests(name, side)
+  }
 }
 
 // Whatever the dropped metric's standings were, the verdict is what the others' come to.
@@ -414,4 +418,13 @@ spec fn is_reading_of(panel: Panel, reading: [Entry]) -> Bool {
 
 spec fn is_for(entry: Entry, name: Text, side: Side) -> Bool {
   entry.metric == name and entry.side == side
+}
+
+// ---- For a judge and a panel ----
+
+proof fn rounding_keeps_the_order(first: Range, second: Range, a: F64, b: F64) {
+  require 0.0 <= first.low <= a <= first.high <= 1.0, 0.0 <= second.low <= b <= second.high <= 1.0
+
+  claim first.low - second.high <= a - b <= first.high - second.low
+  claim -1.0 <= a - b <= 1.0
 }
