@@ -18,6 +18,9 @@ fn log_threshold_at(probability: F64) -> F64 { 2.0.ln() - probability.ln() }
 // requests.
 fn shared_log_threshold(probability: F64, metric_count: Int) -> F64 {
   share = probability / F64(metric_count)
+
+  // A share that's under the smallest normal float may have lost digits. Multiplying it back finds
+  // those that haven't, such as an only metric's, and they get a judge's threshold to the last bit.
   if share >= F64.smallest_normal() or share * F64(metric_count) == probability {
     return log_threshold_at(share)
   }
@@ -84,5 +87,7 @@ fn just_above(number: F64) -> F64 {
 }
 
 // This is enough to reach another float, even from 0. `nextafter` would do the job, but the prover
-// can't follow it.
+// can't follow it. The next float is at most 2^-52 of a normal number away, which is 2.22e-16, and
+// 2.3e-16 rounds that up. The 1e-50 is for 0 and numbers so near it that the product vanishes. Any
+// tiny amount would move those, but the prover can't show it for one as small as 1e-100.
 fn nudge(number: F64) -> F64 { number.abs() * 2.3e-16 + 1e-50 }

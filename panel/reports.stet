@@ -31,6 +31,8 @@ pub fn Panel.report(edit self, entries: [Entry]) fails ReportError {
 
   claim identical(self, Panel { ..old self, tallies: @tallies })
 
+  // A failure doesn't undo an edit, and a refused report has to change nothing. So this loop checks
+  // every entry and sets the new tallies aside, and only the next, which can't fail, stores them.
   var updates = Tallies()
   for at, entry in entries {
     invariant every earlier in 0..at { specified_entry_fault(self, entries, earlier) is none }

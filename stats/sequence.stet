@@ -20,6 +20,15 @@ const blurred_from = 100_000_000_000_000
 // This many leave an end within 2^-64 of where it belongs, and on the wide side.
 const bisections = 64
 
+// The claims limit how far out an end may be, with three numbers that follow from those above. Each
+// is a distance between rates, and is rounded up to leave the prover some room.
+// - 3e-15 is how far past a rate that stays in `find_end` may stop. The bisections leave 2^-64, and
+//   rounding their midpoints is allowed 2e-15 more.
+// - 1.2e-14 is how far `with_rate_margin` may move an end. That's `rate_margin` of a rate that's at
+//   most 1, and the rounding of the product.
+// - 2e-14 covers both together, which come to 1.5e-14.
+// `evidence_margin` is in none of them, since the claims add it to the threshold instead.
+
 // Returns the rates whose log evidence is under the threshold. The chance that the true rate is
 // ever outside this range, at any count, is at most exp(-log_threshold).
 pub fn plausible_rates(successes: Int, failures: Int, log_threshold: F64) -> Range {
@@ -106,6 +115,9 @@ pub fn plausible_rates_while_open(
   }
 
   claim lowest - 1.2e-14 <= result.low <= lowest and highest <= result.high <= highest + 1.2e-14
+
+  // README.md promises exact ends below 10^14 failures. That's written out, since a claim that
+  // named `blurred_from` would still hold if the constant were lowered by mistake.
   claim if open == 0 or failures < 100_000_000_000_000 { result.low == lowest }
   claim if open == 0 or failures + open < 100_000_000_000_000 { result.high == highest }
 
