@@ -1,12 +1,16 @@
 # canary
-A sequential canary judge. Give it the successes and failures of a candidate and a baseline as they
-arrive, with how many requests are still open, and it says whether to promote, roll back or wait.
-You may ask after every outcome, and the chance that it *ever* gives a false verdict stays within
-the probability that you chose. To judge a release on several metrics at once, use a
-[panel](#several-metrics-a-panel).
+This Stet package tells you whether a new release fails too often to replace the old one. You give
+it the successes and failures of both, the *candidate* and the *baseline*, and it answers promote,
+roll back or wait. You may ask after every outcome. So long as outcomes are independent and the
+true failure rates hold steady, the chance that it *ever* gives a false verdict stays within the
+probability that you chose. This page calls that promise *the bound*.
 
-Add it to your program with `stet add PATH_TO_THIS_FOLDER acme/canary`, under any scope you like.
-A program that says `must not panic` has to [add it another way](#in-a-program-that-must-not-panic).
+A `Judge` compares one failure rate, and a [`Panel`](#several-metrics-a-panel) compares several.
+
+## Judging a release
+Add the package to your program with `stet add PATH_TO_THIS_FOLDER acme/canary`, under any scope you
+like, unless your program [says `must not panic`](#in-a-program-that-must-not-panic). Then put this
+in src/main.stet, and run it with `stet run`.
 
 ```stet
 import acme/canary { Counts, Judge }
@@ -32,19 +36,25 @@ fn main() {
 }
 ```
 
-For a whole rollout with a deadline, try the demo: `stet run examples/rollout.stet`.
+The judge keeps a range of plausible values for each side's true rate, and one for their difference.
+It says promote when the whole range for the difference is below your tolerance, and roll back when
+it's all above. The tolerance is absolute, so 0.01 lets 2% rise to 3%, and a negative one asks for
+an improvement. To see a whole rollout, run `stet run examples/rollout.stet` in this folder.
 
 | Call | What it does |
 |-|-|
-| `Judge(tolerance, error_probability)` | Starts a comparison. It fails unless the tolerance is strictly between -1 and 1, and the probability strictly between 0 and 1. The tolerance is absolute, so 0.01 lets 2% rise to 3%, and a negative one asks for an improvement. |
-| `record(side, batch)` | Adds outcomes to `:candidate` or `:baseline`. It fails if a count is negative, or if the side would have more than 2^63 - 1 outcomes and open requests together. It leaves the figure for open requests alone. |
-| `set_open_requests(side, open)` | Says how many of a side's requests have started and not yet ended. The figure starts at 0, and a new one replaces the last. It fails if the figure is negative, or if the side would have more than 2^63 - 1 outcomes and open requests together. |
-| `open_requests(side)` | Returns the latest figure. |
-| `verdict()` | Returns `:promote` if the range for the difference is wholly below the tolerance, `:roll_back` if it's wholly above, and otherwise `:wait`. It takes about 7 microseconds, or twice that while requests are open. |
-| `evidence()` | Returns the ranges `candidate`, `baseline` and `difference` (the candidate's rate less the baseline's). Each has `low`, `high` and `has(number)`. |
-| `totals(side)` | Returns what has been recorded, which doesn't include open requests. To resume after a restart, give the saved totals and figures to a new judge with the same settings. |
+| `Judge(tolerance, error_probability)` | It starts a comparison, and fails unless the tolerance is strictly between -1 and 1, and the probability strictly between 0 and 1. |
+| `record(side, batch)` | It adds outcomes to `:candidate` or `:baseline`, and leaves the figure for open requests alone. |
+| `set_open_requests(side, open)` | It says how many of a side's requests have started and not yet ended. This *figure* starts at 0, and a new one replaces the last. |
+| `verdict()` | It returns `:promote`, `:roll_back` or `:wait`, in about 7 microseconds, or twice that while requests are open. |
+| `evidence()` | It returns the ranges `candidate`, `baseline` and `difference` (the candidate's rate less the baseline's). Each has `low`, `high` and `has(number)`. |
+| `totals(side)`, `open_requests(side)` | They return the outcomes so far, and the latest figure. To resume after a restart, give those to a new judge with the same settings. |
+
+A batch or a figure is refused if it has a negative number, or if its side would have more than
+2^63 - 1 outcomes and open requests together.
 
 ## Using it well
+This advice is for a judge, and for each metric of a panel.
 - **The bound needs independent outcomes and steady rates.** Retries of one request, bursts of
   failures and rates that drift through the day all break it. Drift does most harm when you
   [ramp up](#ramping-up) the candidate's traffic.
@@ -89,9 +99,9 @@ rolled back.
 both sides, but totals can't show drift, and the judge can't allow for it.
 
 ## Several metrics: a panel
-A panel judges a whole release. Each metric has its own limits, and one error probability bounds the
-chance that any verdict or standing is ever false, even if the metrics count the same requests. The
-advice above applies to each metric.
+A panel judges a release on several metrics. Each has its own limits, and each limit has a
+*standing*, which is `:met`, `:broken` or `:undecided`. One error probability bounds the chance that
+any verdict or standing is ever false, even if the metrics count the same requests.
 
 ```stet
 import acme/canary { Counts, Entry, Metric, Panel }
@@ -119,28 +129,39 @@ fn main() {
 }
 ```
 
-| Call | What it does |
-|-|-|
-| `Panel(metrics, error_probability)` | Starts a panel. The probability and the tolerances are accepted as a judge's are. It fails if there's no metric, a name is empty or repeated, a ratio isn't finite and above 0, or a ceiling isn't strictly between 0 and 1. Names are compared exactly. Its `PanelError` has a `reason`, and the first `metric` at fault, if any. |
-| `report(entries)` | Adds each entry's batch, and replaces its side's figure. What's left out keeps its totals and figure. The whole report is refused for an unknown name, the same metric and side twice, a negative number, or new totals and a new figure that together pass 2^63 - 1. Its `ReportError` has a `reason`, and the `metric` of the first entry at fault. |
-| `drop(name)` | [Drops a metric](#dropping-a-metric) for good. It fails, and changes nothing, if the panel has no metric of exactly that name, or if it's the only one left. Its `DropError` has the `reason`, `:unknown_metric` or `:only_metric`, and the name that you gave as `metric`. |
-| `verdict()` | Returns `:roll_back` if any limit is broken, `:promote` if all are met, and otherwise `:wait`. Each metric takes about as long as a judge does. |
-| `findings()` | Lists each metric's `name`, `verdict` and `evidence` in your order, with the standings of its `comparison` and its `ceiling`. A standing is `:met`, `:broken` or `:undecided`, and `ceiling` is none if the metric has none. |
-| `totals(metric, side)`, `open_requests(metric, side)` | Return what has been reported, or none for an unknown name. |
-| `Panel.resume(metrics, error_probability, starting_count)` | Makes a panel from the three saved fields of those names. Then report the saved totals and figures to it. It checks the settings as `Panel` does, and fails with `StartingCountError` if the count is less than the number of metrics. |
-
-If a panel starts with k metrics, each one's evidence is what a judge would give at one kth of the
-probability. That k is its `starting_count`.
+### Setting a metric's limits
+Every metric has a comparison with the baseline, and may have a ceiling too. A limit that's neither
+met nor broken is undecided. Rounding may leave a very close one undecided, and never decides one.
 - **The comparison** is met if the candidate's whole range is below ratio × the baseline's low end +
   tolerance, and broken if it's wholly above ratio × the baseline's high end + tolerance. The ratio
   is 1 unless you give one.
 - **A ceiling** is met if the candidate's whole range is below it, and broken if it's wholly above.
-- Otherwise a limit is undecided. Rounding may leave a very close one undecided, and never decides
-  one.
+
+**A ratio can promote a candidate that's untried, or that always fails.** If ratio × the baseline's
+rate is above 1, no rate could break the limit, so it counts as met. At a ratio of 10 and a
+tolerance of 0, a baseline with 8,800 successes and 1,200 failures promotes a candidate that has had
+no outcome. Give the metric a ceiling to prevent that.
 
 **A ratio needs a positive tolerance to pass against a baseline that has never failed.** That
 baseline's range starts at 0, and any ratio times 0 is 0. So at a tolerance of 0, even a flawless
 candidate waits for as long as the baseline is flawless too.
+
+A limit that no rate could meet, such as a ratio of 0.5 with a tolerance of -0.6, is accepted too.
+It can roll a release back before any outcome.
+
+### A panel's calls
+| Call | What it does |
+|-|-|
+| `Panel(metrics, error_probability)` | It starts a panel, whose `starting_count` is the number of metrics, and gives each an equal share of the probability. It checks the probability and the tolerances as a judge does. It also fails if there's no metric, a name is empty or repeated, a ratio isn't finite and above 0, or a ceiling isn't strictly between 0 and 1. Names are compared exactly. |
+| `report(entries)` | It adds each entry's batch, and replaces its side's figure. What's left out stays as it was. The whole report is refused for an unknown name, the same metric and side twice, a negative number, or new totals and a new figure that together pass 2^63 - 1. |
+| `drop(name)` | It [drops a metric](#dropping-a-metric) for good, and fails with the reason `:unknown_metric`, or `:only_metric` if it's the only one left. |
+| `verdict()` | It returns `:roll_back` if any limit is broken, `:promote` if all are met, and otherwise `:wait`. Each metric takes about as long as a judge does. |
+| `findings()` | It lists each metric's `name`, `verdict` and `evidence` in your order, with the standings of its `comparison` and its `ceiling`, which is none if the metric has none. |
+| `totals(metric, side)`, `open_requests(metric, side)` | They return what has been reported, or none for an unknown name. |
+| `Panel.resume(metrics, error_probability, starting_count)` | It makes an empty panel from the three saved fields of those names, to which you report the saved totals and figures. It checks the settings as `Panel` does, and fails with `StartingCountError` if the count is less than the number of metrics. |
+
+Settings are refused with a `PanelError`, a report with a `ReportError` and a drop with a
+`DropError`. Each has a `reason`, and gives the first `metric` at fault, if there is one.
 
 ### Dropping a metric
 If a metric turns out to be of no use, drop it, at any moment. The release is then judged on the
@@ -260,117 +281,65 @@ tally.stet, panel/ and stats/ into a folder canary/ of your program. Put `folder
 in package.stet, and write `import canary`. It then gets no rights, and your own release proves its
 claims. That takes longer, and you have to update the copy by hand.
 
-## How it works
-Each rate has a confidence sequence, made from a beta-binomial mixture with Jeffreys' prior. A rate
-is ruled out while the mixture explains the outcomes at least `2 / error_probability` times better
-than it does. By Ville's inequality, each side's true rate is ever ruled out with at most half of
-the error probability. The range for the difference spans every pair of rates that's left. All
-three ranges are widened a little, so that rounding can't make one too narrow.
-stats/mixture.stet says how the arithmetic stays accurate at huge counts.
-
-While requests are open, a side's range starts where it would if they had all succeeded, and ends
-where it would if they had all failed. So it covers the range for all the requests that have
-started, whichever way they end, and that one misses no more often than before. An end that counts
-10^14 failures or more is moved out by a further 1e-14 of itself, so that rounding can't spoil this.
-
-## What's proved, and what's tested
+## What's proved, and what's only tested
 **The bound on false verdicts and standings is only tested.** It's proved that they can't be false
-while the true rates are inside their ranges, but not how seldom a range misses, since the proofs
-stop at the logarithms. It's also only tested that a rate's range covers the one that exact
-arithmetic would give, that a verdict stands once the open requests have ended, and that a verdict
-ever comes. For a judge and a panel alike, these rest on the argument above and the tests below.
+while the true rates are inside their ranges, but not how seldom a range misses. That rests on the
+tests, and on the mathematics: each range is a confidence sequence from a beta-binomial mixture,
+which by Ville's inequality ever misses with at most its share of the error probability.
 
-To confirm the proofs yourself, run `stet prove deps` in a program that has added the package. It
-takes a minute or two. slow/ship.sh tests that, along with publishing and each way of adding the
-package. It's too slow for `stet test --scripts`, so run it before you publish.
+### Proved for every input
+To confirm these, run `stet prove deps` in a program that has added the package. It takes a minute
+or two. The first list holds for both a judge and a panel.
+- No call panics, and each rate's range lies within 0 to 1, with its ends in order and never NaN.
+- A call is refused exactly when this page says, and then changes nothing. An accepted batch is
+  added once to its own side, and a figure replaces just its own side's.
+- Verdicts and standings follow from the ranges by the rules above, as they're worked out in floats.
+- The range for the difference covers every pair of rates in the two sides' ranges, despite
+  rounding, and is at most about 1e-15 wider at each end.
+- A side's range depends only on its own totals and figure, and its share of the probability. With
+  no request open, each end reaches 0, 1 or a rate that the computed evidence rules out. Apart from
+  margins for rounding, it's just wide enough for the observed rate and those that aren't ruled out.
+- While requests are open, a side's range starts where it would if they all succeeded, and ends
+  where it would if they all failed. That's exact while failures and open requests together are
+  under 10^14, and otherwise it's at most 1.2e-14 wider at each end.
+- Resuming from the saved settings, totals and figures gives the same answers.
 
-Proved of a judge, for every input:
-- The verdict is promote exactly when the range for the difference is below the tolerance, and roll
-  back exactly when it's above. Before any outcome, it's wait, however many requests are open.
-- While both true rates are inside their ranges, the range for the difference can't miss, even by a
-  rounding, and a verdict can't be false. Each of its ends is within about 1e-15 of where those two
-  ranges put it.
-- Both sides' ranges are made the same way, and each depends only on the error probability and that
-  side's own totals and figure. A judge that's resumed from the settings, totals and figures gives
-  the same evidence.
-- A side's range starts where it would if its open requests were successes, and ends where it would
-  if they were failures. That's exact with none open, or while failures and open requests together
-  are under 10^14. Otherwise it's at most 1.2e-14 wider at each end.
-- A side's range holds its observed failure rate: the share of its requests that will have failed
-  once the open ones end, whichever way they do.
-- With none open, each end of a rate's range reaches 0, 1 or a rate that the computed evidence rules
-  out. Apart from the margins for rounding, the range is no wider than it needs to be to hold the
-  observed rate and those that aren't ruled out.
-- A candidate that has never failed isn't rolled back, unless the tolerance is negative. One that
-  has never succeeded isn't promoted, unless the tolerance is positive.
-- A batch adds exactly its counts to its own side, and a figure replaces just its own side's.
-  Batches, figures and settings are refused only as the table says, and a refusal changes nothing.
-- Two accepted batches give the same judge and the same evidence in either order, and on one side,
-  the same as their sum does. A side's batch and figure may come in either order too, if the batch
-  fits beside both the old figure and the new.
-- No call panics. Each rate's range lies within 0 to 1, with its ends in order and never NaN.
+These are proved of a judge.
+- Two accepted batches give the same evidence in either order, and on one side, the same as their
+  sum does. A batch and a figure may come in either order, if the batch fits beside both figures.
+- A side's range holds the share of its requests that will have failed, however the open ones end.
+- It says wait before any outcome. It doesn't roll back a candidate that has never failed, unless
+  the tolerance is negative, or promote one that has never succeeded, unless it's positive.
 
-Tested of a judge:
-- The mixture is compared with a plain version.
-- Both rates' ranges are compared with an exact model in big integers, at up to 2^63 - 1 outcomes,
-  and at error probabilities from 5e-324 to just under 1. Each has to cover the exact range, and be
-  barely wider. On a grid of small and huge counts, half of each margin for rounding has to be left.
-  Ranges with open requests are compared with the model too.
-- That model, a rate's range and the range for the difference are each compared with answers that
-  reference/ranges.py worked out in 80 digits.
-- The chance that either side's range ever misses is added up over every possible run of 200
-  outcomes, at several rates and probabilities. So is that of a false verdict in 150, when the other
-  side's rate is well known.
-- Over every run of 40 outcomes, keeping none, one, half or all of the successes and of the failures
-  open adds nothing to the chance that a range misses.
-- A verdict at the closest tolerance that gets one stands after the open requests end. That's tried
-  for every ending of a few requests, and for drawn endings at small and huge counts.
-- A difference that's 0.1, 0.001 or 1e-7 from the tolerance gets its verdict within the number of
-  outcomes that theory allows, if the observed rates are the true ones.
-- In simulated trials that peek and steer the traffic, clear differences get the right verdict, and
-  one that's at the tolerance seldom gets any.
-- The ramp above is tried at exactly its rates. It's promoted 4 minutes after the ramp, or with a
-  baseline of the candidate's size, rolled back after 27.
-
-Proved of a panel, for every input:
-- Settings and reports are refused exactly as the table says, with the reason and the first metric
-  at fault. A refused report changes nothing. An accepted one adds each batch once, replaces those
-  sides' figures, and leaves the rest alone. No call panics.
-- A drop is refused exactly as the table says, with the reason and the name, and then changes
-  nothing. An accepted one removes just that metric, with its totals and figures. The others keep
-  their order, limits, totals, figures and findings, and the verdict is what those findings come to.
-- A resumed panel has the settings and the starting count that it was given, and no outcomes or open
-  requests. It's refused only for bad settings or too small a count. It accepts one report of all
-  the first panel's totals and figures, and then gives the same findings and verdict.
-- A release, like each metric, is promoted exactly when every limit is met, and rolled back exactly
-  when any is broken. The order of the metrics affects neither the verdict nor a metric's finding,
-  and the order of the entries affects neither the totals and figures nor whether they're accepted.
-- Each standing follows from its metric's evidence by the rules above, as they're worked out in
-  floats. While a metric's true rates are inside its ranges, its standings can't be false.
-- A metric's evidence depends only on its own totals and figures, the probability and the starting
-  count. It's exactly a judge's at the probability divided by that count, if that share is at least
-  2.3e-308.
-- A panel that starts with one metric, with ratio 1 and no ceiling, gives exactly a judge's evidence
-  and verdict.
+These are proved of a panel.
+- A metric's evidence is exactly a judge's at its share of the probability, if that's at least
+  2.3e-308. A panel that starts with one metric, with ratio 1 and no ceiling, gives exactly a
+  judge's evidence and verdict.
+- The order of the metrics changes no finding or verdict, and the order of a report's entries
+  changes neither what's recorded nor whether it's accepted. A refusal from `Panel`, `report` or
+  `drop` gives the right reason and the first metric at fault.
+- A drop removes just that metric. The others keep their order, limits, totals, figures and
+  findings, and the verdict is what those findings come to.
 - A release isn't promoted while a metric has a ceiling and a candidate that has never succeeded, or
   has no positive tolerance and a baseline that has never failed.
 
-**Two of a judge's rules don't carry over to a metric with a ratio.** Even at a tolerance of 0, a
-candidate that's untried or always fails can be promoted, if ratio × the baseline's rate is above 1.
-A ceiling prevents that. And a limit that no rate could meet can roll a release back before any
-outcome.
+### Only tested
+- **The bound holds.** The tests add up the chance of an error over every possible run of 40 to 200
+  outcomes, including with late outcomes, and with metrics that are dropped after looking. They also
+  simulate rollouts that steer the traffic, and metrics that count the same requests.
+- **A rate's range covers the exact one, and is barely wider.** The tests compare it with a model in
+  big integers, at up to 2^63 - 1 outcomes and at probabilities down to 5e-324. They check a panel's
+  closest comparisons in exact arithmetic too.
+- **A verdict or a standing still holds once the open requests have ended.** The tests try the
+  closest limits, with drawn endings at small and huge counts.
+- **A clear difference gets its verdict in the end.** The tests try a judge as close as 1e-7 to its
+  tolerance, and a panel as close as 1e-6 to its limits.
+- **The advice on this page works.** The tests run each example, try the ramp at exactly its rates,
+  and compare drawn running totals with their batches.
 
-Tested of a panel:
-- Its ranges are compared with the exact model, at any counts and at probabilities down to 5e-324.
-- At the closest tolerances, and ratios of every size, comparisons are checked in exact arithmetic.
-  The closest comparisons and ceilings stand after drawn endings of the open requests.
-- For a candidate that's right at a metric's limits, the chance of a false standing is added up over
-  every run of 100 outcomes, and is within its share, even if the other metrics are dropped after
-  looking. Eight metrics that count the same requests are simulated.
-- Drawn reports and drops give the findings and verdicts of judges that are combined by hand.
-  Drawn running totals give the answers that their batches do, as they do for a judge. Deciding
-  close limits at the largest counts is tried on examples.
+Nothing checks that your outcomes are independent, that you report every open request, or that the
+rates hold steady.
 
-Only the settings, the names, each batch's counts and each figure are checked at run time. Nothing
-checks that outcomes are independent, that every open request is reported, or that the rates hold
-steady.
+## Changing the package
+[MAINTAINING.md](MAINTAINING.md) has what only a maintainer needs, including what to run before
+publishing a change.

@@ -26,7 +26,7 @@ for way in folder release; do
   echo "== A user who adds the $way can confirm its proofs, and run the first example"
   new_program "from_$way"
   "add_$way"
-  readme_example "# canary" > src/main.stet
+  readme_example "## Judging a release" > src/main.stet
   stet prove deps
   expect_output "Promote it." stet run
 done

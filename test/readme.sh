@@ -9,7 +9,7 @@ expect_example() {
 
 new_program user
 stet add "$project" acme/canary
-expect_example "# canary" "Promote it."
+expect_example "## Judging a release" "Promote it."
 expect_example "## Several metrics: a panel" \
   "roll_back|errors: undecided|slow: undecided|crashes: broken"
 expect_example "### Dropping a metric" "wait|promote"
