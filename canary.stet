@@ -15,6 +15,13 @@ pub type Side = candidate | baseline
 // Outcomes that were seen on one side. A single failure is `Counts { failures: 1 }`.
 pub data Counts { successes: Int = 0, failures: Int = 0 }
 
+// The numbers from `low` to `high`, with both ends included.
+pub type Range = sequence.Range
+
+// Ranges for the two true failure rates, and for the candidate's less the baseline's. The chance
+// that any of them ever misses its true value is at most the judge's error probability.
+pub data Evidence { candidate: Range, baseline: Range, difference: Range }
+
 pub type Verdict = promote | roll_back | wait
 
 // The settings can't be changed, since choosing them to suit the outcomes would void the bound.

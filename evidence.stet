@@ -2,13 +2,6 @@
 
 part of canary
 
-// The numbers from `low` to `high`, with both ends included.
-pub type Range = sequence.Range
-
-// Ranges for the two true failure rates, and for the candidate's less the baseline's. The chance
-// that any of them ever misses its true value is at most the judge's error probability.
-pub data Evidence { candidate: Range, baseline: Range, difference: Range }
-
 // A verdict can be false only if one of the two ranges has missed, so each gets half of the error
 // probability. This is ln(2 / probability), in a form that can't overflow.
 fn log_threshold_at(probability: F64) -> F64 { 2.0.ln() - probability.ln() }
